@@ -1,0 +1,23 @@
+# Notes
+
+## Open questions about the spec
+- **Which trains are on "the same track"?** We take the line to be double track, with one track for
+  each direction. Trains that run in opposite directions never conflict. Single-track and four-track
+  sections can't be described.
+- **Does the headway hold on a station's own tracks?** We chose the safer reading: a track is free
+  one headway after a train has left it. A timetable can set another time with `clearance`.
+- **What is a passing track?** One more track at a station, for each direction. Any train may use any
+  of its direction's tracks, even a train that doesn't stop.
+- **Does the timetable repeat?** We take it that every train runs every day, the extra one too. That's
+  what puts 23:59 and 00:01 two minutes apart.
+
+## Rules that must always hold
+1. A train that runs less than the headway behind another is flagged, to the whole second, and across
+   midnight too. One that's exactly a headway behind isn't.
+2. An overtake between stations on the same track is always flagged.
+3. A train that finds every track of a station taken is flagged, so nobody overtakes where there's no
+   passing track.
+4. Nothing is flagged that isn't a conflict.
+5. A departure is shaded only if the extra train conflicts with nothing along its whole run, and every
+   such departure is shaded.
+6. A mistake in the timetable is refused with its line number, and never drawn as something else.
