@@ -1,0 +1,210 @@
+// Reads the text of a timetable. README.md describes the format.
+import unicode
+import ./clock { Time }
+import ./timetable { Call, Direction, Margin, Station, Timetable, Train }
+
+// `line` is none if something is missing from the timetable as a whole.
+pub data Mistake { line: Int?, message: Text }
+
+type Kilometres = Decimal(3)
+
+// A train whose calls are still being read.
+type Draft { line: Int, is_extra: Bool, number: Text, class: Text, calls: List<Call> = [] }
+
+type Reader {
+  line: Int = 0,
+  title: Text? = none,
+  headway: Margin? = none,
+  clearance: Margin? = none,
+  stations: List<Station> = [],
+  numbers: Set<Text> = Set(),
+  trains: List<Train> = [],
+  extra: Train? = none,
+  draft: Draft? = none,
+}
+
+pub fn parse(text: Str) -> Timetable {
+  var reader = Reader {}
+  for index, line in text.trim_prefix("\u{feff}").lines() {
+    reader.line = index + 1
+    reader.read_line(words_before_comment(line))
+  }
+
+  reader.finish_train()
+  headway = reader.headway
+    else fail Mistake { line: none, message: "there's no headway, such as `headway 3m`" }
+  if reader.stations.size < 2 {
+    fail Mistake { line: none, message: "a line needs at least two stations" }
+  }
+
+  Timetable {
+    title: reader.title else "Train graph",
+    headway,
+    clearance: reader.clearance else headway,
+    stations: reader.stations,
+    trains: reader.trains,
+    extra: reader.extra,
+  }
+}
+
+// A # starts a comment at the start of a line or when it stands alone, so "Yard #2" is a name.
+fn words_before_comment(line: Str) -> List<Str> {
+  if unicode.trim(line).starts_with("#") { return [] }
+  var words = unicode.words(line)
+  if words.find("#") is some(at) { words.truncate(at) }
+  words
+}
+
+fn Reader.mistake(self, message: Str) -> Mistake { Mistake { line: @line, message } }
+
+fn Reader.read_line(edit self, words: [Str]) {
+  keyword = words.first() else return
+  if keyword[0].is_digit() { return @read_call(words) }
+
+  @finish_train()
+  rest = words[1..]
+  match keyword {
+    "title" => {
+      if @title is not none { fail @mistake("the title is given twice") }
+      @title = rest.join(" ")
+    }
+    "headway" => @headway = @read_margin(keyword, @headway, rest)
+    "clearance" => @clearance = @read_margin(keyword, @clearance, rest)
+    "station" => @read_station(rest)
+    "train" => @start_train(rest, is_extra: false)
+    "extra" => @start_train(rest, is_extra: true)
+    else => fail @mistake(
+      "expected title, headway, clearance, station, train, extra or a time, but found `{keyword}`"
+    )
+  }
+}
+
+fn Reader.read_margin(self, name: Str, earlier: Margin?, words: [Str]) -> Margin {
+  if earlier is not none { fail @mistake("the {name} is given twice") }
+  if words is [word]
+      and clock.parse_length(word) is some(seconds)
+      and Margin.of(seconds) is some(margin) {
+    return margin
+  }
+
+  fail @mistake("expected a {name} from 1s to 12h, such as 3m, 150s or 2m30s")
+}
+
+fn Reader.read_station(edit self, words: [Str]) {
+  usage = "expected `station KM NAME` or `station KM NAME passing TRACKS`"
+  if words.size < 2 { fail @mistake(usage) }
+  metres = parse_metres(words[0])
+    else fail @mistake("`{words[0]}` isn't a distance in km, with up to three decimals")
+
+  var name_end = words.size, passing_tracks: Size = 0
+  if words.find("passing") is some(at) {
+    if at == 1 or at != words.size - 2 { fail @mistake(usage) }
+    passing_tracks = parse_count(words[at + 1])
+      else fail @mistake("`{words[at + 1]}` isn't a number of passing tracks")
+    name_end = at
+  }
+
+  name = words[1..name_end].join(" ")
+  if @stations.any(station => station.name == name) { fail @mistake("{name} is listed twice") }
+  if @stations.last() is some(previous) and previous.metres >= metres {
+    fail @mistake("{name} has to be further along the line than {previous.name}")
+  }
+
+  @stations.push(Station { name, metres, passing_tracks })
+}
+
+fn parse_metres(word: Str) -> Size? { Size.of((try Kilometres.read(word)).units) }
+
+fn parse_count(word: Str) -> Size? { Size.of(try word.parse_digits(10)) }
+
+fn Reader.start_train(edit self, words: [Str], is_extra: Bool) {
+  number = words.first() else fail @mistake("a train needs a number")
+  if is_extra and @extra is not none { fail @mistake("there can be only one extra train") }
+  if @numbers.has(number) { fail @mistake("there's already a train {number}") }
+  @numbers.add(number)
+  @draft = Draft { line: @line, is_extra, number, class: words[1..].join(" ") }
+}
+
+fn Reader.finish_train(edit self) {
+  Draft { line, is_extra, number, class, calls } = @draft.take() else return
+  if calls.size < 2 {
+    fail Mistake { line, message: "train {number} needs at least two stations" }
+  }
+
+  train = Train { number, class, direction: direction_between(calls[0], calls[1]), calls }
+  if is_extra { @extra = train } else { @trains.push(train) }
+}
+
+fn direction_between(from: Call, to: Call) -> Direction {
+  if from.station < to.station { :down } else { :up }
+}
+
+fn Reader.read_call(edit self, words: [Str]) {
+  draft = @draft else fail @mistake("a time has to come under a `train` or an `extra`")
+  call = @parse_call(words)
+  if draft.calls is [first, second, ..]
+      and draft.calls.last() is some(previous)
+      and previous.station != call.station
+      and direction_between(previous, call) != direction_between(first, second) {
+    fail @mistake("train {draft.number} turns back here, so the rest needs a number of its own")
+  }
+
+  passed = if draft.calls.last() is some(previous) { @calls_between(previous, call) } else { [] }
+  if edit @draft is some(growing) { growing.calls += passed + [call] }
+}
+
+fn Reader.parse_call(self, words: [Str]) -> Call {
+  time_count = if words.size > 1 and words[1][0].is_digit() and words[1].has(':') { 2 } else { 1 }
+  arrives = @parse_time(words[0])
+  leaves = @parse_time(words[time_count - 1])
+  @check_order(arrives, leaves)
+
+  name = words[time_count..].join(" ")
+  if name.is_empty() { fail @mistake("expected a station after the time") }
+  station = @stations.find_where(known => known.name == name)
+    else fail @mistake("no station named {name} is listed above")
+  Call { station, arrives, leaves }
+}
+
+fn Reader.parse_time(self, word: Str) -> Time {
+  clock.parse_time(word) else fail @mistake("`{word}` isn't a time from 00:00 to 23:59:59")
+}
+
+// Times have no dates, so a step of half a day or more can't be told from a step backward.
+fn Reader.check_order(self, first: Time, second: Time) {
+  if clock.elapsed(first, second) >= clock.day / 2 {
+    fail @mistake(
+      "{clock.time_text(second)} is before {clock.time_text(first)}, or 12 hours or more after it"
+    )
+  }
+}
+
+// Returns the stations that a train passes between two calls. It runs at a steady speed, and each
+// time is rounded to the nearest second.
+fn Reader.calls_between(self, from: Call, to: Call) -> List<Call> {
+  if from.station == to.station {
+    fail @mistake("the train is already at {@stations[to.station].name}")
+  }
+
+  @check_order(from.leaves, to.arrives)
+  seconds = clock.elapsed(from.leaves, to.arrives)
+  whole_way = @metres_between(from.station, to.station)
+  var passed = List<Call>(), station = from.station, seconds_so_far = 0
+  loop {
+    station += direction_between(from, to).step
+    reached = seconds.mul_div(@metres_between(from.station, station), whole_way, :half_up)
+      else panic("stations are in order of distance")
+    if reached == seconds_so_far {
+      fail @mistake("the train would reach {@stations[station].name} in no time at all")
+    }
+
+    if station == to.station { return passed }
+    time = clock.after(from.leaves, reached)
+    passed.push(Call { station, arrives: time, leaves: time })
+    seconds_so_far = reached
+  }
+}
+
+fn Reader.metres_between(self, first: Size, second: Size) -> Int {
+  (@stations[first].metres - @stations[second].metres).abs()
+}

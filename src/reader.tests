@@ -1,0 +1,92 @@
+const line = """
+  headway 3m
+  station 0 Ash
+  station 10.5 Birch Cross passing 2
+  station 42 Cedar
+
+  """
+
+fn calls_text(train: Train) -> Text {
+  train.calls
+    .map(call => "{call.station} {clock.time_text(call.arrives)} {clock.time_text(call.leaves)}")
+    .join(", ")
+}
+
+fn refusal(text: Str) -> Text {
+  _ = parse(text) catch e { return "{e.line else 0}: {e.message}" }
+  "accepted"
+}
+
+test "stations, settings and trains are read" {
+  read_in = parse(
+    line + """
+      title The  Test line  # This is a comment.
+      #So is this.
+      train 7 night sleeper
+        23:50 Ash
+        23:59:30 00:01 Birch Cross
+        00:20 Cedar
+      """
+  )
+  expect read_in.title == "The Test line"
+  expect (read_in.headway, read_in.clearance) == (180, 180)
+  expect read_in.stations[1] == Station { name: "Birch Cross", metres: 10_500, passing_tracks: 2 }
+  expect read_in.stations[2].passing_tracks == 0
+  train = read_in.trains[0]
+  expect train.number == "7" and train.class == "night sleeper" and train.direction == :down
+  expect calls_text(train) == "0 23:50:00 23:50:00, 1 23:59:30 00:01:00, 2 00:20:00 00:20:00"
+}
+
+test "a station that's left out is passed at a steady speed, to the nearest second" {
+  read_in = parse(line + "extra X\n23:50 Cedar\n00:10:01 Ash")
+  expect read_in.trains.is_empty()
+  extra = read_in.extra else panic("there's an extra")
+  expect extra.direction == :up
+  expect calls_text(extra) == "2 23:50:00 23:50:00, 1 00:05:01 00:05:01, 0 00:10:01 00:10:01"
+}
+
+test "a file from Windows is read" {
+  expect parse("\u{feff}" + line.replace("\n", "\r\n")) == parse(line)
+}
+
+test "what's missing is named" {
+  expect refusal("") == "0: there's no headway, such as `headway 3m`"
+  expect refusal("headway 1s\nstation 0 A") == "0: a line needs at least two stations"
+}
+
+test "a mistake in the line is refused with its line number" {
+  expect refusal(line + "headway 2m") == "5: the headway is given twice"
+  expect refusal(line + "title A\ntitle B") == "6: the title is given twice"
+  expect refusal(line + "clearance {each("0s", "13h", "3", "3m 2s", "")}")
+    == "5: expected a clearance from 1s to 12h, such as 3m, 150s or 2m30s"
+  expect refusal(line + "station 50 Ash") == "5: Ash is listed twice"
+  expect refusal(line + "station 42 Elm") == "5: Elm has to be further along the line than Cedar"
+  expect refusal(line + "station -1 Elm")
+    == "5: `-1` isn't a distance in km, with up to three decimals"
+  expect refusal(line + "station 50 Elm passing -1") == "5: `-1` isn't a number of passing tracks"
+  expect refusal(line + "station 50 {each("", "passing 1", "Elm passing")}")
+    == "5: expected `station KM NAME` or `station KM NAME passing TRACKS`"
+  expect refusal(line + "tram 1").starts_with("5: expected title, headway,")
+}
+
+test "a mistake in a train is refused with its line number" {
+  start = line + "train 1\n06:00 Ash\n"
+  expect refusal(line + "06:00 Ash") == "5: a time has to come under a `train` or an `extra`"
+  expect refusal(line + "train") == "5: a train needs a number"
+  expect refusal(start) == "5: train 1 needs at least two stations"
+  expect refusal(start + "06:10") == "7: expected a station after the time"
+  expect refusal(start + "06:10 Elm") == "7: no station named Elm is listed above"
+  expect refusal(start + "06:10 Ash") == "7: the train is already at Ash"
+  expect refusal(start + "06:70 Cedar") == "7: `06:70` isn't a time from 00:00 to 23:59:59"
+  expect refusal(start + "05:59 Cedar")
+    == "7: 05:59:00 is before 06:00:00, or 12 hours or more after it"
+  expect refusal(start + "06:10 06:09 Cedar")
+    == "7: 06:09:00 is before 06:10:00, or 12 hours or more after it"
+  expect refusal(start + "06:00:01 Cedar")
+    == "7: the train would reach Birch Cross in no time at all"
+  expect refusal(start + "06:10 Cedar\n06:20 Ash")
+    == "8: train 1 turns back here, so the rest needs a number of its own"
+  expect refusal(start + "06:10 Cedar\nextra 1") == "8: there's already a train 1"
+  expect refusal(line + "extra X\n06:00 Ash\n06:10 Cedar\nextra Y")
+    == "8: there can be only one extra train"
+}
