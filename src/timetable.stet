@@ -28,3 +28,48 @@ pub data Timetable {
   trains: List<Train>,
   extra: Train?,
 }
+
+// One direction's side of a station.
+pub data Place { station: Size, direction: Direction }
+
+// A train's run from one station to the next. Legs that are from the same place share a track.
+// `train` is a position in the timetable's trains.
+pub data Leg { train: Size, from: Place, leaves: Time, arrives: Time }
+
+pub fn Leg.running_time(self) -> Int { clock.elapsed(@leaves, @arrives) }
+
+pub fn Leg.to(self) -> Place {
+  Place { ..@from, station: @from.station + @from.direction.step }
+}
+
+pub fn Train.legs(self, train: Size) -> List<Leg> {
+  claim result.size == @calls.size - 1
+  claim every at, leg in result {
+    leg.train == train
+      and leg.from == Place { station: @calls[at].station, direction: @direction }
+      and leg.leaves == @calls[at].leaves
+      and leg.arrives == @calls[at + 1].arrives
+  }
+
+  List.filled_by(@calls.size - 1, at => Leg {
+    train,
+    from: Place { station: @calls[at].station, direction: @direction },
+    leaves: @calls[at].leaves,
+    arrives: @calls[at + 1].arrives,
+  })
+}
+
+// Returns the legs of every train but the extra.
+pub fn Timetable.legs(self) -> List<Leg> {
+  claim every index, train in @trains {
+    every leg in train.legs(index) { result.has(leg) }
+  }
+
+  claim every leg in result {
+    leg.train < @trains.size and @trains[leg.train].legs(leg.train).has(leg)
+  }
+
+  var legs = List<Leg>()
+  for index, train in @trains { legs += train.legs(index) }
+  legs
+}

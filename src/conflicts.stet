@@ -1,0 +1,138 @@
+// Finds the conflicts between the trains of a timetable.
+import ./clock { Time }
+import ./safety
+import ./timetable { Leg, Margin, Timetable }
+
+pub type End = leaving | arriving
+
+// A train that's too close to several is flagged once, with the one that's just ahead of it.
+pub type Conflict = too_close(end: End, behind: Leg, ahead: Leg) | overtake(fast: Leg, slow: Leg)
+
+pub fn End.time_of(self, leg: Leg) -> Time {
+  claim result == if self is :leaving { leg.leaves } else { leg.arrives }
+
+  match self {
+    :leaving => leg.leaves
+    :arriving => leg.arrives
+  }
+}
+
+// Returns how many seconds one train is behind another at this end of their legs.
+pub fn End.gap(self, behind: Leg, ahead: Leg) -> Int {
+  clock.elapsed(@time_of(ahead), @time_of(behind))
+}
+
+spec fn is_too_close(end: End, behind: Leg, ahead: Leg, headway: Int) -> Bool {
+  safety.share_a_track(behind, ahead)
+    and safety.is_within(end.time_of(ahead), end.time_of(behind), headway)
+}
+
+spec fn is_overtake(fast: Leg, slow: Leg) -> Bool {
+  safety.share_a_track(fast, slow) and safety.gets_ahead(fast, slow)
+}
+
+spec fn flags_as_too_close(found: [Conflict], end: End, leg: Leg) -> Bool {
+  any conflict in found {
+    conflict is :too_close(where_at, behind, _) and where_at == end and behind == leg
+  }
+}
+
+// Whether `found` has all that `leg` does wrong by coming from behind another.
+spec fn flags_fully(found: [Conflict], leg: Leg, legs: [Leg], headway: Int) -> Bool {
+  opaque
+  every other in legs {
+    (if is_overtake(leg, other) { found.has(:overtake(leg, other)) })
+      and (if is_too_close(:leaving, leg, other, headway) {
+        flags_as_too_close(found, :leaving, leg)
+      })
+      and (if is_too_close(:arriving, leg, other, headway) {
+        flags_as_too_close(found, :arriving, leg)
+      })
+  }
+}
+
+spec fn is_real(conflict: Conflict, legs: [Leg], headway: Int) -> Bool {
+  match conflict {
+    :too_close(end, behind, ahead) =>
+      legs.has(behind) and legs.has(ahead) and is_too_close(end, behind, ahead, headway)
+    :overtake(fast, slow) => legs.has(fast) and legs.has(slow) and is_overtake(fast, slow)
+  }
+}
+
+pub fn find(timetable: Timetable) -> List<Conflict> {
+  between_stations(timetable.legs(), timetable.headway)
+}
+
+fn between_stations(legs: [Leg], headway: Margin) -> List<Conflict> {
+  claim every conflict in result { is_real(conflict, legs, headway) }
+  claim every leg in legs { flags_fully(result, leg, legs, headway) }
+
+  tracks = legs.group_by(leg => leg.from)
+  var found = List<Conflict>()
+  for at, leg in legs {
+    invariant every conflict in found { is_real(conflict, legs, headway) }
+    invariant every done in legs[..at] { flags_fully(found, done, legs, headway) }
+
+    track = tracks[leg.from]
+    prove every other in legs { track.has(other) == (other.from == leg.from) }
+    prove every other in track { legs.has(other) }
+    more = on_track(leg, track, headway)
+    prove every conflict in more { is_real(conflict, legs, headway) }
+    prove flags_fully(more, leg, legs, headway)
+    proof joining_keeps_flags(found, more, legs, headway)
+    found += more
+  }
+
+  found
+}
+
+proof fn joining_keeps_flags(first: [Conflict], second: [Conflict], legs: [Leg], headway: Int) {
+  claim every leg in legs {
+    if flags_fully(first, leg, legs, headway) or flags_fully(second, leg, legs, headway) {
+      flags_fully(first + second, leg, legs, headway)
+    }
+  }
+}
+
+// Returns the conflicts in which `leg` is the one that comes from behind.
+fn on_track(leg: Leg, track: [Leg], headway: Margin) -> List<Conflict> {
+  proved require track.has(leg), every other in track { other.from == leg.from }
+  claim every conflict in result { is_real(conflict, track, headway) }
+  claim flags_fully(result, leg, track, headway)
+
+  var found = List<Conflict>()
+  if too_close_ahead(leg, track, :leaving, headway) is some(ahead) {
+    found.push(:too_close(:leaving, leg, ahead))
+  }
+
+  if too_close_ahead(leg, track, :arriving, headway) is some(ahead) {
+    found.push(:too_close(:arriving, leg, ahead))
+  }
+
+  found + track.filter(other => overtakes(leg, other)).map(slow => Conflict.overtake(leg, slow))
+}
+
+// Returns the train that's just ahead of this one, if it's less than a headway ahead.
+fn too_close_ahead(leg: Leg, track: [Leg], end: End, headway: Margin) -> Leg? {
+  proved require every other in track { other.from == leg.from }
+  claim if result is some(ahead) { track.has(ahead) and is_too_close(end, leg, ahead, headway) }
+  claim if result is none {
+    every other in track { not is_too_close(end, leg, other, headway) }
+  }
+
+  var nearest: Leg? = none
+  for other in track {
+    if other.train == leg.train or end.gap(leg, other) >= headway { continue }
+    if nearest is some(best) and end.gap(leg, best) <= end.gap(leg, other) { continue }
+    nearest = other
+  }
+
+  nearest
+}
+
+fn overtakes(fast: Leg, slow: Leg) -> Bool {
+  claim result == (fast.train != slow.train and safety.gets_ahead(fast, slow))
+
+  lag = clock.elapsed(slow.leaves, fast.leaves)
+  fast.train != slow.train and lag > 0 and lag + fast.running_time() < slow.running_time()
+}
