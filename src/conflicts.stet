@@ -1,12 +1,19 @@
 // Finds the conflicts between the trains of a timetable.
 import ./clock { Time }
 import ./safety
-import ./timetable { Leg, Margin, Timetable }
+import ./timetable { Leg, Margin, Station, Stay, Timetable }
 
 pub type End = leaving | arriving
 
 // A train that's too close to several is flagged once, with the one that's just ahead of it.
 pub type Conflict = too_close(end: End, behind: Leg, ahead: Leg) | overtake(fast: Leg, slow: Leg)
+
+// A train that finds every track of a station taken. `holder` has the one that's free first.
+pub data NoTrack { stay: Stay, holder: Stay }
+
+pub data Conflicts { between_stations: List<Conflict>, at_stations: List<NoTrack> }
+
+pub fn Conflicts.is_empty(self) -> Bool { @between_stations.is_empty() and @at_stations.is_empty() }
 
 pub fn End.time_of(self, leg: Leg) -> Time {
   claim result == if self is :leaving { leg.leaves } else { leg.arrives }
@@ -59,8 +66,57 @@ spec fn is_real(conflict: Conflict, legs: [Leg], headway: Int) -> Bool {
   }
 }
 
-pub fn find(timetable: Timetable) -> List<Conflict> {
-  between_stations(timetable.legs(), timetable.headway)
+spec fn flags_stay(found: [NoTrack], stay: Stay) -> Bool {
+  any each in found { each.stay == stay }
+}
+
+pub fn find(timetable: Timetable) -> Conflicts {
+  spec legs = timetable.legs()
+  spec stays = timetable.stays()
+
+  // Every conflict is flagged, and nothing else is.
+  claim every leg in legs {
+    flags_fully(result.between_stations, leg, legs, timetable.headway)
+  }
+
+  claim every conflict in result.between_stations { is_real(conflict, legs, timetable.headway) }
+  claim every stay in stays {
+    flags_stay(result.at_stations, stay)
+      == safety.finds_no_track(stay, stays, timetable.stations, timetable.clearance)
+  }
+
+  claim every each in result.at_stations { stays.has(each.stay) }
+
+  // If nothing is flagged, two trains on one track never come within a headway, on any two days.
+  claim if result.is_empty() {
+    every first in legs {
+      every second in legs {
+        every days: Int {
+          if safety.share_a_track(first, second) {
+            safety.keep_apart(first, second, days, timetable.headway)
+          }
+        }
+      }
+    }
+  }
+
+  // Nor does a train arrive while another stands at a station that has no passing track.
+  claim if result.is_empty() {
+    every standing in stays {
+      every coming in stays {
+        if standing.place == coming.place
+            and standing.train != coming.train
+            and timetable.stations[coming.place.station].passing_tracks == 0 {
+          clock.elapsed(standing.arrives, coming.arrives) > standing.standing_time()
+        }
+      }
+    }
+  }
+
+  Conflicts {
+    between_stations: between_stations(timetable.legs(), timetable.headway),
+    at_stations: at_stations(timetable.stays(), timetable.stations, timetable.clearance),
+  }
 }
 
 fn between_stations(legs: [Leg], headway: Margin) -> List<Conflict> {
@@ -135,4 +191,45 @@ fn overtakes(fast: Leg, slow: Leg) -> Bool {
 
   lag = clock.elapsed(slow.leaves, fast.leaves)
   fast.train != slow.train and lag > 0 and lag + fast.running_time() < slow.running_time()
+}
+
+fn at_stations(stays: [Stay], stations: [Station], clearance: Margin) -> List<NoTrack> {
+  claim every stay in stays { stay.place.station < stations.size }
+  claim every each in result {
+    stays.has(each.stay) and safety.finds_no_track(each.stay, stays, stations, clearance)
+  }
+
+  claim every stay in stays {
+    if safety.finds_no_track(stay, stays, stations, clearance) { flags_stay(result, stay) }
+  }
+
+  places = stays.group_by(stay => stay.place)
+  var found = List<NoTrack>()
+  for at, stay in stays {
+    invariant every done in stays[..at] { done.place.station < stations.size }
+    invariant every each in found {
+      stays.has(each.stay) and safety.finds_no_track(each.stay, stays, stations, clearance)
+    }
+
+    invariant every done in stays[..at] {
+      if safety.finds_no_track(done, stays, stations, clearance) { flags_stay(found, done) }
+    }
+
+    holders = places[stay.place].filter(
+      other => other.train != stay.train and time_to_clear(other, stay.arrives, clearance) > 0
+    )
+    prove holders.size
+      == stays.count(other => safety.is_in_the_way(other, stay, stay.arrives, clearance))
+    if holders.size > stations[stay.place.station].passing_tracks {
+      holder = holders.min_by(other => time_to_clear(other, stay.arrives, clearance)) else never
+      found.push(NoTrack { stay, holder })
+    }
+  }
+
+  found
+}
+
+// Returns how much longer the train keeps its track, which is 0 or less if it has none at `time`.
+fn time_to_clear(stay: Stay, time: Time, clearance: Margin) -> Int {
+  stay.holding_time(clearance) - clock.elapsed(stay.arrives, time)
 }

@@ -1,7 +1,7 @@
 // What it means for trains to be safe, for the claims in other modules. These definitions lay the
 // days end to end, and so share none of the program's arithmetic on a clock that goes round.
 import ./clock { day }
-import ./timetable { Leg }
+import ./timetable { Leg, Station, Stay }
 
 // The second at which something ends, counted from the midnight before it starts.
 pub spec fn end_of(starts: Int, ends: Int) -> Int {
@@ -36,4 +36,20 @@ pub spec fn gets_ahead(fast: Leg, slow: Leg) -> Bool {
 pub spec fn keep_apart(first: Leg, second: Leg, days: Int, headway: Int) -> Bool {
   min(lag_leaving(first, second, days), lag_arriving(first, second, days)) >= headway
     or max(lag_leaving(first, second, days), lag_arriving(first, second, days)) <= -headway
+}
+
+// Whether the train has a track at this time of day, having arrived that day or the day before.
+pub spec fn holds_track(stay: Stay, time: Int, clearance: Int) -> Bool {
+  end_of(stay.arrives, time) < end_of(stay.arrives, stay.leaves) + clearance
+}
+
+pub spec fn is_in_the_way(other: Stay, stay: Stay, time: Int, clearance: Int) -> Bool {
+  other.place == stay.place and other.train != stay.train and holds_track(other, time, clearance)
+}
+
+// Whether other trains have the main track and all the passing tracks when this one arrives.
+pub spec fn finds_no_track(stay: Stay, stays: [Stay], stations: [Station], clearance: Int) -> Bool {
+  stations.get(stay.place.station) is some(station)
+    and stays.count(other => is_in_the_way(other, stay, stay.arrives, clearance))
+      > station.passing_tracks
 }

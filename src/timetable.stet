@@ -73,3 +73,43 @@ pub fn Timetable.legs(self) -> List<Leg> {
   for index, train in @trains { legs += train.legs(index) }
   legs
 }
+
+// A train's time at a station, however short. `train` is as in a Leg.
+pub data Stay { train: Size, place: Place, arrives: Time, leaves: Time }
+
+pub fn Stay.standing_time(self) -> Int { clock.elapsed(@arrives, @leaves) }
+
+// Returns how many seconds the train keeps a track for, from the second in which it arrives.
+pub fn Stay.holding_time(self, clearance: Margin) -> Int { @standing_time() + clearance }
+
+pub fn Train.stays(self, train: Size) -> List<Stay> {
+  claim result.size == @calls.size
+  claim every at, stay in result {
+    stay.train == train
+      and stay.place == Place { station: @calls[at].station, direction: @direction }
+      and stay.arrives == @calls[at].arrives
+      and stay.leaves == @calls[at].leaves
+  }
+
+  @calls.map(call => Stay {
+    train,
+    place: Place { station: call.station, direction: @direction },
+    arrives: call.arrives,
+    leaves: call.leaves,
+  })
+}
+
+// Returns the stays of every train but the extra.
+pub fn Timetable.stays(self) -> List<Stay> {
+  claim every index, train in @trains {
+    every stay in train.stays(index) { result.has(stay) }
+  }
+
+  claim every stay in result {
+    stay.train < @trains.size and @trains[stay.train].stays(stay.train).has(stay)
+  }
+
+  var stays = List<Stay>()
+  for index, train in @trains { stays += train.stays(index) }
+  stays
+}
