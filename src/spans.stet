@@ -1,0 +1,88 @@
+// Stretches of the day, and which seconds they cover between them.
+import ./clock { Time, day }
+
+// A span may run on past midnight. One that lasts a day or more covers every second.
+pub data Span { start: Time, length: Int } where length >= 1
+
+pub fn Span.covers(self, time: Time) -> Bool { clock.elapsed(@start, time) < @length }
+
+pub fn Span.last(self) -> Time { clock.after(@start, @length - 1) }
+
+pub spec fn cover(spans: [Span], time: Time) -> Bool {
+  any span in spans { span.covers(time) }
+}
+
+// Returns the stretches that none of the spans covers.
+pub fn gaps(spans: [Span]) -> List<Span> {
+  claim every time in 0..day { cover(result, time) == not cover(spans, time) }
+
+  runs(depths(spans).map(depth => depth == 0))
+}
+
+// Returns the stretches that more than `limit` of the spans cover at once.
+pub fn deeper_than(spans: [Span], limit: Int) -> List<Span> {
+  claim every time in 0..day {
+    cover(result, time) == (spans.count(span => span.covers(time)) > limit)
+  }
+
+  runs(depths(spans).map(depth => depth > limit))
+}
+
+// Returns how many spans cover each second of the day.
+fn depths(spans: [Span]) -> List<Int> {
+  claim result.size == day
+  claim every time in 0..day { result[time] == spans.count(span => span.covers(time)) }
+
+  var counts = List.filled(day, 0)
+  for at, span in spans {
+    invariant counts.size == day
+    invariant every time in 0..day { counts[time] == spans[..at].count(each => each.covers(time)) }
+
+    end = span.start + min(span.length, day)
+    count_up(edit counts, span.start, min(end, day))
+    count_up(edit counts, 0, end - day)
+  }
+
+  counts
+}
+
+fn count_up(edit counts: List<Int>, from: Size, to: Int) {
+  require to <= counts.size
+  claim counts.size == (old counts).size
+  claim every at in 0..counts.size {
+    counts[at] == (old counts)[at] + if from <= at < to { 1 } else { 0 }
+  }
+
+  for at in from..to { counts[at] += 1 }
+}
+
+// Returns each unbroken run of chosen seconds, in order of its start.
+fn runs(is_chosen: [Bool]) -> List<Span> {
+  require is_chosen.size == day
+  claim every time in 0..day { cover(result, time) == is_chosen[time] }
+
+  var found = List<Span>(), start = 0
+  for time in 0..day {
+    invariant 0 <= start <= time and every second in start..time { is_chosen[second] }
+    invariant every second in 0..day {
+      cover(found, second) == (second < start and is_chosen[second])
+    }
+
+    if is_chosen[time] { continue }
+    if start < time { found.push(Span { start, length: time - start }) }
+    start = time + 1
+  }
+
+  if start == day { return found }
+
+  // The last run reaches midnight, so it goes on into the first if that starts there.
+  if found.first() is some(first) and first.start == 0 {
+    prove every second in 0..day {
+      cover(found, second) == (first.covers(second) or cover(found[1..], second))
+    }
+
+    return found[1..] + [Span { start, length: day - start + first.length }]
+  }
+
+  found + [Span { start, length: day - start }]
+}
