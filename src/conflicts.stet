@@ -93,7 +93,7 @@ pub fn find(timetable: Timetable) -> Conflicts {
       every second in legs {
         every days: Int {
           if safety.share_a_track(first, second) {
-            safety.keep_apart(first, second, days, timetable.headway)
+            safety.keep_apart(first, second, days * clock.day, timetable.headway)
           }
         }
       }

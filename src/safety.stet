@@ -1,7 +1,7 @@
 // What it means for trains to be safe, for the claims in other modules. These definitions lay the
 // days end to end, and so share none of the program's arithmetic on a clock that goes round.
 import ./clock { day }
-import ./timetable { Leg, Station, Stay }
+import ./timetable { Leg, Place, Station, Stay, Traffic }
 
 // The second at which something ends, counted from the midnight before it starts.
 pub spec fn end_of(starts: Int, ends: Int) -> Int {
@@ -17,25 +17,25 @@ pub spec fn share_a_track(first: Leg, second: Leg) -> Bool {
   first.from == second.from and first.train != second.train
 }
 
-// How long after `first` does `second` leave and arrive, if it runs `days` later?
-pub spec fn lag_leaving(first: Leg, second: Leg, days: Int) -> Int {
-  second.leaves + days * day - first.leaves
+// How long after `first` does `second` leave and arrive, if it runs `delay` seconds later?
+pub spec fn lag_leaving(first: Leg, second: Leg, delay: Int) -> Int {
+  second.leaves + delay - first.leaves
 }
 
-pub spec fn lag_arriving(first: Leg, second: Leg, days: Int) -> Int {
-  end_of(second.leaves, second.arrives) + days * day - end_of(first.leaves, first.arrives)
+pub spec fn lag_arriving(first: Leg, second: Leg, delay: Int) -> Int {
+  end_of(second.leaves, second.arrives) + delay - end_of(first.leaves, first.arrives)
 }
 
 // Whether `fast`, on some day, leaves after `slow` and arrives before it. A leg lasts under a day.
 pub spec fn gets_ahead(fast: Leg, slow: Leg) -> Bool {
   lag_leaving(slow, fast, 0) > 0 and lag_arriving(slow, fast, 0) < 0
-    or lag_leaving(slow, fast, 1) > 0 and lag_arriving(slow, fast, 1) < 0
+    or lag_leaving(slow, fast, day) > 0 and lag_arriving(slow, fast, day) < 0
 }
 
 // Whether one of the two is at least a headway behind the other from end to end.
-pub spec fn keep_apart(first: Leg, second: Leg, days: Int, headway: Int) -> Bool {
-  min(lag_leaving(first, second, days), lag_arriving(first, second, days)) >= headway
-    or max(lag_leaving(first, second, days), lag_arriving(first, second, days)) <= -headway
+pub spec fn keep_apart(first: Leg, second: Leg, delay: Int, headway: Int) -> Bool {
+  min(lag_leaving(first, second, delay), lag_arriving(first, second, delay)) >= headway
+    or max(lag_leaving(first, second, delay), lag_arriving(first, second, delay)) <= -headway
 }
 
 // Whether the train has a track at this time of day, having arrived that day or the day before.
@@ -52,4 +52,36 @@ pub spec fn finds_no_track(stay: Stay, stays: [Stay], stations: [Station], clear
   stations.get(stay.place.station) is some(station)
     and stays.count(other => is_in_the_way(other, stay, stay.arrives, clearance))
       > station.passing_tracks
+}
+
+// Whether the leg, run `delay` seconds later, keeps apart from the other one on every day.
+pub spec fn clears(leg: Leg, delay: Int, other: Leg, headway: Int) -> Bool {
+  every days: Int { keep_apart(other, leg, delay + days * day, headway) }
+}
+
+pub spec fn leg_fits(leg: Leg, delay: Int, legs: [Leg], headway: Int) -> Bool {
+  every other in legs {
+    if other.from == leg.from { clears(leg, delay, other, headway) }
+  }
+}
+
+pub spec fn tracks_taken(place: Place, time: Int, stays: [Stay], clearance: Int) -> Int {
+  stays.count(other => other.place == place and holds_track(other, time, clearance))
+}
+
+// Whether the stay, made `delay` seconds later, has a free track in every second that it needs one.
+pub spec fn stay_fits(stay: Stay, delay: Int, traffic: Traffic) -> Bool {
+  traffic.stations.get(stay.place.station) is some(station) and every time in 0..day {
+    if holds_track(stay, (time - delay).floor_mod(day), traffic.clearance) {
+      tracks_taken(stay.place, time, traffic.stays, traffic.clearance) <= station.passing_tracks
+    }
+  }
+}
+
+pub spec fn legs_fit(legs: [Leg], delay: Int, traffic: Traffic) -> Bool {
+  every leg in legs { leg_fits(leg, delay, traffic.legs, traffic.headway) }
+}
+
+pub spec fn stays_fit(stays: [Stay], delay: Int, traffic: Traffic) -> Bool {
+  every stay in stays { stay_fits(stay, delay, traffic) }
 }

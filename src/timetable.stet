@@ -42,6 +42,8 @@ pub fn Leg.to(self) -> Place {
   Place { ..@from, station: @from.station + @from.direction.step }
 }
 
+pub fn Train.departure(self) -> Time { @calls[0].leaves }
+
 pub fn Train.legs(self, train: Size) -> List<Leg> {
   claim result.size == @calls.size - 1
   claim every at, leg in result {
@@ -112,4 +114,26 @@ pub fn Timetable.stays(self) -> List<Stay> {
   var stays = List<Stay>()
   for index, train in @trains { stays += train.stays(index) }
   stays
+}
+
+// All that an extra train has to fit around.
+pub data Traffic {
+  legs: List<Leg>,
+  stays: List<Stay>,
+  stations: List<Station>,
+  headway: Margin,
+  clearance: Margin,
+}
+
+pub fn Timetable.traffic(self) -> Traffic {
+  claim result.legs == @legs() and result.stays == @stays() and result.stations == @stations
+  claim result.headway == @headway and result.clearance == @clearance
+
+  Traffic {
+    legs: @legs(),
+    stays: @stays(),
+    stations: @stations,
+    headway: @headway,
+    clearance: @clearance,
+  }
 }
