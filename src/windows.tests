@@ -1,4 +1,6 @@
-import ./samples
+import ./conflicts
+import ./reader
+import ./samples { Plan, Rules }
 
 fn windows_among(trains: Str) -> Text {
   timetable = samples.with_trains(trains)
@@ -44,4 +46,32 @@ test "the extra can't stand where it would leave another train without a track" 
 test "trains in the other direction take no room" {
   expect windows_among("extra X; 12:00 Dale; 12:30 Ash; train A; 06:00 Ash; 07:00 Dale")
     == "00:00:00-23:59:59"
+}
+
+fn is_free_of_conflicts(text: Str) -> Bool { conflicts.find(reader.parse(text)).is_empty() }
+
+// The two searches share no logic, so each is a check on the other.
+test "the extra can be added without a conflict exactly in its windows" (
+  rules: Rules,
+  plans: List<Plan>,
+  extra: Plan,
+) {
+  set_time_limit(120s)
+  var text = samples.line_text(rules)
+  for at, plan in plans.first_items(12) {
+    with_train = text + "train {at}\n" + samples.calls_text(plan, plan.start)
+    if is_free_of_conflicts(with_train) { text = with_train }
+  }
+
+  timetable = reader.parse(text + "extra X\n" + samples.calls_text(extra, 1000))
+  windows = find(timetable, timetable.extra else panic("the test has an extra"))
+  var departures: List<Int> = [extra.start]
+  for window in windows {
+    departures.extend([window.start - 1, window.start, window.last(), window.last() + 1])
+  }
+
+  for departure in departures {
+    expect windows.any(window => window.covers(clock.after(0, departure)))
+      == is_free_of_conflicts(text + "train X\n" + samples.calls_text(extra, departure))
+  }
 }
