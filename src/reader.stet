@@ -1,12 +1,10 @@
 // Reads the text of a timetable. README.md describes the format.
 import unicode
 import ./clock { Time }
-import ./timetable { Call, Direction, Margin, Station, Timetable, Train }
+import ./timetable { Call, Direction, Kilometres, Margin, Station, Timetable, Train }
 
 // `line` is none if something is missing from the timetable as a whole.
 pub data Mistake { line: Int?, message: Text }
-
-type Kilometres = Decimal(3)
 
 // A train whose calls are still being read.
 type Draft { line: Int, is_extra: Bool, number: Text, class: Text, calls: List<Call> = [] }

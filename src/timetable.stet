@@ -4,6 +4,12 @@ import ./clock { Time }
 // A headway or a clearance, in seconds. Trains repeat daily, so none can be over 12 hours apart.
 pub type Margin = Int where 1 <= it <= clock.day / 2
 
+pub type Kilometres = Decimal(3)
+
+pub fn kilometres_text(metres: Int) -> Text {
+  Kilometres.units(metres).text().without_trailing_zeros()
+}
+
 // A station has `passing_tracks` for each direction, beside that direction's main track.
 pub data Station { name: Text, metres: Size, passing_tracks: Size }
 

@@ -1,0 +1,84 @@
+import ./reader
+import ./samples
+
+fn marks_among(trains: Str, day_starts: Time = 0) -> List<Text> {
+  timetable = samples.with_trains(trains)
+  for_conflicts(timetable, conflicts.find(timetable), day_starts).map(mark => {
+    "{clock.time_text(mark.time)} {mark.kind.name} at {mark.location}: {mark.reasons.join("; ")}"
+  })
+}
+
+test "a train that follows too closely has one mark at each station" {
+  expect marks_among("train A; 06:00 Ash; 06:30 Dale; train B; 06:02 Ash; 06:32 Dale") == [
+    "06:02:00 too_close at Ash: B leaves 2m behind A, 1m short of the headway",
+    "06:12:00 too_close at Birch: B passes 2m behind A, 1m short of the headway",
+    "06:22:00 too_close at Cedar: B passes 2m behind A, 1m short of the headway",
+    "06:32:00 too_close at Dale: B arrives 2m behind A, 1m short of the headway",
+  ]
+}
+
+test "trains in the same second share a mark" {
+  expect marks_among("train A; 06:00 Birch; 06:10 Cedar; train B; 06:00 Birch; 06:20 Cedar")
+    == ["06:00:00 too_close at Birch: B leaves in the same second as A, 3m short of the headway"]
+}
+
+test "an overtake is marked where the lines cross" {
+  expect marks_among("train A; 23:55 Birch; 00:15 Ash; train B; 23:58 Birch; 00:06 Ash")
+    == ["00:00:00 overtake at Birch to Ash, km 22.5: B overtakes A on the same track"]
+}
+
+test "an overtake at a station with no passing track is called one" {
+  expect marks_among(
+    "train A; 05:45 Birch; 06:00 06:06 Cedar; 06:21 Dale; train B; 05:53 Birch; 06:13 Dale"
+  ) == ["06:03:00 overtake at Cedar: B overtakes A with no passing track"]
+}
+
+test "a train with no track is told when there'll be one" {
+  expect marks_among("train A; 05:45 Birch; 06:00 06:06 Cedar; train B; 05:53 Birch; 06:08 Cedar")
+    == ["06:08:00 no_track at Cedar: B finds no free track until A is clear at 06:09:00"]
+}
+
+test "marks are in order from the start of the day's service" {
+  trains = "train A; 23:50 Ash; 00:00 Birch; train B; 23:52 Ash; 00:02 Birch"
+  expect marks_among(trains, 23 * clock.hour).map(mark => mark.first_bytes(5)) == ["23:52", "00:02"]
+}
+
+test "every conflict has a mark that names its train" (
+  rules: samples.Rules,
+  plans: List<samples.Plan>,
+) {
+  var text = samples.line_text(rules)
+  for at, plan in plans.first_items(10) {
+    text.add("train T{at}\n" + samples.calls_text(plan, plan.start))
+  }
+
+  timetable = reader.parse(text)
+  found = conflicts.find(timetable)
+  marks = for_conflicts(timetable, found, 0)
+  expect marks.is_empty() == found.is_empty()
+  for conflict in found.between_stations {
+    match conflict {
+      :too_close(end, behind, _) => {
+        station = if end is :leaving { behind.from.station } else { behind.to().station }
+        expect is_marked(marks, station, end.time_of(behind), behind.train)
+      }
+      :overtake(fast, slow) => {
+        expect marks.any(
+          mark => mark.reasons.has("T{fast.train} overtakes T{slow.train} on the same track")
+        )
+      }
+    }
+  }
+
+  for each in found.at_stations {
+    expect is_marked(marks, each.stay.place.station, each.stay.arrives, each.stay.train)
+  }
+}
+
+fn is_marked(marks: [Mark], station: Int, time: Time, train: Int) -> Bool {
+  marks.any(mark => {
+    mark.location == "S{station}"
+      and mark.time == time
+      and mark.reasons.any(reason => reason.contains("T{train}"))
+  })
+}
