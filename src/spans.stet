@@ -86,3 +86,12 @@ fn runs(is_chosen: [Bool]) -> List<Span> {
 
   found + [Span { start, length: day - start }]
 }
+
+// Returns the shortest span that holds them all, or the day from midnight if they leave no gap.
+pub fn around(spans: [Span]) -> Span {
+  if gaps(spans).max_by(gap => gap.length) is some(longest) and longest.length < day {
+    return Span { start: clock.after(longest.start, longest.length), length: day - longest.length }
+  }
+
+  Span { start: 0, length: day }
+}

@@ -18,3 +18,9 @@ test "spans overlap across midnight" {
   expect deeper_than(both, 1)[0].last() == 4
   expect deeper_than(both, 2).is_empty()
 }
+
+test "the span around others leaves out the longest gap" {
+  expect around([span(100, 50), span(day - 100, 10)]) == span(day - 100, 250)
+  expect around([]) == span(0, day)
+  expect around([span(500, day)]) == span(0, day)
+}

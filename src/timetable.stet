@@ -1,5 +1,6 @@
 // A line, its trains and its rules, as the planner supplied them.
 import ./clock { Time }
+import ./spans { Span }
 
 // A headway or a clearance, in seconds. Trains repeat daily, so none can be over 12 hours apart.
 pub type Margin = Int where 1 <= it <= clock.day / 2
@@ -49,6 +50,24 @@ pub fn Leg.to(self) -> Place {
 }
 
 pub fn Train.departure(self) -> Time { @calls[0].leaves }
+
+// Returns the time from its arrival at its first station until it leaves its last.
+pub fn Train.span(self) -> Span {
+  standing = @stays(0).sum(stay => stay.standing_time())
+  running = @legs(0).sum(leg => leg.running_time())
+  Span { start: @calls[0].arrives, length: standing + running + 1 }
+}
+
+pub fn Train.departing_at(self, time: Time) -> Train {
+  delay = time - @departure()
+  calls = @calls.map(call => Call {
+    ..call,
+    arrives: clock.after(call.arrives, delay),
+    leaves: clock.after(call.leaves, delay),
+  })
+
+  Train { ..self, calls }
+}
 
 pub fn Train.legs(self, train: Size) -> List<Leg> {
   claim result.size == @calls.size - 1
