@@ -2,17 +2,45 @@
 import cli
 import io
 import system
+import ./chart { View }
+import ./clock { Time }
 import ./findings
+import ./frame { Scale }
 import ./reader
 import ./report
+import ./spans { Span }
 import ./timetable { Timetable }
 
-// Checks a rail timetable for conflicts, and for room for one more train.
+// Draws a rail timetable as a time and distance chart, with its conflicts and its room for one more
+// train.
 type Command =
-  // list the conflicts and windows, and exit with 1 if there's a conflict
+  | chart(timetable: cli.FileOrDash, ChartOptions)  // draw the chart as SVG
+  // list the conflicts and windows; exit with 1 if there's a conflict
   | check(timetable: cli.FileOrDash)
 
+data ChartOptions {
+  out: cli.File?,     // save the chart here, and don't print it
+  from: TimeOption?,  // the time at the left edge
+  to: TimeOption?,    // the time at the right edge, which may be after midnight
+  scale: Scale?,      // pixels for each minute, from 1 to 120
+} where (from is none) == (to is none), "--from and --to go together"
+
+data TimeOption { time: Time }
+
 Command is cli.Cli
+
+ChartOptions is cli.Cli {
+  out as "-o --out FILE", from as "--from HH:MM", to as "--to HH:MM", scale as "--scale PIXELS"
+}
+
+TimeOption is Shown {
+  fn text(self) -> Text { clock.time_text(@time) }
+}
+
+TimeOption is FromText {
+  misfit = "must be a time from 00:00 to 23:59:59"
+  fn read(text: Str) -> TimeOption? { TimeOption { time: try clock.parse_time(text) } }
+}
 
 // Each case holds the message for the user.
 type Failure = bad_input(Text) | write_failed(Text)
@@ -37,8 +65,31 @@ fn check(file: cli.FileOrDash) -> u8 {
   if found.marks.is_empty() { 0 } else { 1 }
 }
 
+// If --from and --to are the same, the chart shows a whole day from then.
+fn view_for(options: ChartOptions) -> View {
+  (some(from), some(to)) = (options.from, options.to) else return View { scale: options.scale }
+  length = if from == to { clock.day } else { clock.elapsed(from.time, to.time) }
+  View { shown: Span { start: from.time, length }, scale: options.scale }
+}
+
+fn draw(file: cli.FileOrDash, options: ChartOptions) -> u8 {
+  timetable = load(file)
+  out = options.out?.path()
+  if (file.path(), out) is (some(input), some(output)) {
+    is_input = io.is_same_file(input, output) catch e { fail Failure.write_failed("{e}") }
+    if is_input {
+      fail Failure.bad_input("--out would overwrite the timetable")
+    }
+  }
+
+  picture = chart.svg(timetable, findings.about(timetable), view_for(options))
+  io.save_or_print(out, add => add(picture)) catch e { fail Failure.write_failed("{e}") }
+  0
+}
+
 fn run(command: Command) -> u8 {
   match command {
+    :chart(file, options) => draw(file, options)
     :check(file) => check(file)
   }
 }

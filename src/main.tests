@@ -1,5 +1,5 @@
 // These tests run the real main on a simulated machine.
-import server/scenarios { CommandResult, run_command }
+import server/scenarios { CommandResult, read_file, run_command }
 import ./samples
 
 const example: [u8] = embed "../examples/late-evening.txt"
@@ -42,6 +42,38 @@ test "check says if the extra always fits, only just fits or never does" with sc
     expect run_command("check -", input: sparse).stdout.ends_with("\n  18:00:00 exactly\n")
     expect run_command("check -", input: sparse.replace("18:30", "18:31")).stdout
       .ends_with("Extra train X can't leave Ash at any time of day.\n")
+  })
+}
+
+test "chart prints the picture or saves it" with scenarios {
+  with_tool(() => {
+    printed = run_command("chart in")
+    expect printed.exit_code == 0 and printed.stdout.starts_with("<svg")
+    expect run_command("chart in -o out.svg") == CommandResult {}
+    expect read_file("out.svg") == printed.stdout
+  })
+}
+
+test "chart shows the times that are asked for" with scenarios {
+  with_tool(() => {
+    night = run_command("chart in --from 23:00 --to 01:00 --scale 10").stdout
+    expect night.contains(">00:30<") and not night.contains("<polyline")
+    expect run_command("chart in --from 04:00 --to 04:00").stdout.count(">04:00<") == 4
+    expect run_command("chart in --from 04:00").stderr.contains("--from and --to go together")
+    expect run_command("chart in --from 4 --to 5:00").stderr.contains("must be a time")
+    expect run_command("chart in --scale 0").exit_code == 2
+  })
+}
+
+test "chart never overwrites the timetable, and says if it can't save" with scenarios {
+  with_tool(() => {
+    expect run_command("chart in -o ./in") == CommandResult {
+      exit_code: 2,
+      stderr: "train-graph: --out would overwrite the timetable\n",
+    }
+
+    expect read_file("in") == one_train
+    expect run_command("chart in -o missing/out.svg").exit_code == 3
   })
 }
 

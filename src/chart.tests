@@ -1,0 +1,28 @@
+import ./findings
+import ./samples
+
+fn chart_of(trains: Str, view: View = View {}) -> Text {
+  timetable = samples.with_trains(trains)
+  svg(timetable, findings.about(timetable), view)
+}
+
+const night_train = "train N1; 23:45 Ash; 00:15 Dale;"
+const whole_day = View { shown: Span { start: 0, length: clock.day } }
+
+test "the chart shows the hours in which trains run, even across midnight" {
+  chart = chart_of(night_train)
+  expect chart.count("<polyline") == 1
+  expect chart.contains(">23:40<") and chart.contains(">00:20<")
+  expect not chart.contains(">23:35<") and not chart.contains(">00:25<")
+}
+
+test "on a whole day, a train that runs through midnight is drawn at both edges" {
+  expect chart_of(night_train, whole_day).count("<polyline") == 2
+}
+
+test "a line with no trains is drawn for a whole day" { expect chart_of("").contains(">12:00<") }
+
+test "names can't put markup in the chart" {
+  chart = chart_of("title <script>&; train <script> <script>; 06:00 Ash; 06:30 Dale")
+  expect not chart.contains("<script") and chart.contains("&lt;script&gt;&amp;")
+}

@@ -1,0 +1,113 @@
+// Where times and distances fall on the page. Here a time is a count of seconds from the plot's
+// left edge, so it doesn't go round at midnight, and may be off either side.
+import unicode
+import ./clock { Time, day, minute }
+import ./spans { Span }
+import ./timetable { Station, Train }
+
+// Pixels for each minute.
+pub type Scale = Int where 1 <= it <= 120
+
+pub data Point { x: F64, y: F64 }
+
+pub data Frame {
+  shown: Span,
+  stations: List<Station>,
+  left: F64,
+  top: F64,
+  width: F64,
+  height: F64,
+}
+
+// The least distance between the names of two stations.
+pub const row_height = 16.0
+
+const least_width = 1200.0
+const least_default_scale = 8.0
+const header_height = 118.0
+
+pub fn Frame.new(stations: [Station], shown: Span, scale: Scale?) -> Frame {
+  minutes = F64(shown.length) / F64(minute)
+  longest_name = stations.map(station => text_width(station.name, 13.0)).max() else 0.0
+  Frame {
+    shown,
+    stations,
+    left: (longest_name + 84.0).ceil(),
+    top: header_height,
+    width: if scale is some(pixels) {
+      minutes * F64(pixels)
+    } else {
+      max(minutes * least_default_scale, least_width)
+    },
+    height: max(620.0, 44.0 * F64(stations.size)),
+  }
+}
+
+// An SVG can't measure its own text, so this is a generous estimate.
+pub fn text_width(text: Str, font_size: F64) -> F64 {
+  F64(unicode.display_width(text)) * font_size * 0.6
+}
+
+pub fn Frame.right(self) -> F64 { @left + @width }
+
+pub fn Frame.bottom(self) -> F64 { @top + @height }
+
+pub fn Frame.pixels_for(self, seconds: Int) -> F64 { @width * F64(seconds) / F64(@shown.length) }
+
+pub fn Frame.x(self, seconds: Int) -> F64 { @left + @pixels_for(seconds) }
+
+pub fn Frame.y(self, metres: Int) -> F64 {
+  first = @stations[0].metres
+  last = @stations[@stations.size - 1].metres
+  @top + @height * F64(metres - first) / F64(last - first)
+}
+
+// Something starts at `time` every day and lasts `length`. Returns each start that leaves part of
+// it on the plot, so a train that's running at the left edge comes in from the day before.
+pub fn Frame.showings(self, time: Time, length: Int) -> List<Int> {
+  var starts = List<Int>(), start = clock.elapsed(@shown.start, time) + day
+  while start + length >= 0 {
+    if start <= @shown.length { starts.push(start) }
+    start -= day
+  }
+
+  starts.reversed()
+}
+
+// Returns the corners of the train's line, if it arrives at its first station at `start`.
+pub fn Frame.path(self, train: Train, start: Int) -> List<Point> {
+  var points = List<Point>(), seconds = start, time = train.calls[0].arrives
+  for call in train.calls {
+    y = @y(@stations[call.station].metres)
+    seconds += clock.elapsed(time, call.arrives)
+    points.push(Point { x: @x(seconds), y })
+    if call.leaves != call.arrives {
+      seconds += clock.elapsed(call.arrives, call.leaves)
+      points.push(Point { x: @x(seconds), y })
+    }
+
+    time = call.leaves
+  }
+
+  points
+}
+
+// Returns the height of each station's name. Names that would overlap are moved apart.
+pub fn Frame.name_heights(self) -> List<F64> {
+  var heights = @stations.map(station => @y(station.metres))
+  for at in 1..heights.size { heights[at] = max(heights[at], heights[at - 1] + row_height) }
+  var lowest = @bottom()
+  for at in reverse 0..heights.size {
+    heights[at] = min(heights[at], lowest)
+    lowest = heights[at] - row_height
+  }
+
+  heights
+}
+
+// Writes a coordinate, to a hundredth of a pixel.
+pub fn px(value: F64) -> Text { value.to_fixed(2).without_trailing_zeros() }
+
+pub fn points_text(points: [Point]) -> Text {
+  points.map(point => "{px(point.x)},{px(point.y)}").join(" ")
+}

@@ -1,0 +1,81 @@
+// Draws the paper that the trains go on: times across the page, and stations down it.
+import markup
+import ./clock { hour, minute }
+import ./frame { Frame, px }
+import ./timetable { Station, kilometres_text }
+
+// Each divides those after it, so that every time that's written has a line.
+const steps = [minute, 5 * minute, 10 * minute, 30 * minute, hour, 2 * hour]
+
+// On a wide chart the stations are named again this often, in pixels, for a reader who has
+// scrolled.
+const names_every = 1400.0
+
+pub fn draw(frame: Frame) -> Html { "<g id='grid'>\n{times(frame)}{stations(frame)}</g>\n" }
+
+fn step_of_at_least(frame: Frame, pixels: F64) -> Int {
+  steps.first_where(step => frame.pixels_for(step) >= pixels)
+    else panic("two hours are 120 pixels at the smallest scale")
+}
+
+fn times(frame: Frame) -> List<Html> {
+  line_step = step_of_at_least(frame, 14.0)
+  text_step = step_of_at_least(frame, 60.0)
+  first = (-frame.shown.start).floor_mod(line_step)
+  var parts = List<Html>()
+  for seconds in first..=frame.shown.length by line_step {
+    time = clock.after(frame.shown.start, seconds)
+    x = px(frame.x(seconds))
+    weight = if time == 0 {
+      "midnight"
+    } else if time % hour == 0 {
+      "hour"
+    } else if time % text_step == 0 {
+      "major"
+    } else {
+      "minor"
+    }
+
+    parts.push(
+      "<line class='{weight}' x1='{x}' y1='{px(frame.top)}' x2='{x}' y2='{px(frame.bottom())}'/>\n"
+    )
+    if time % text_step != 0 { continue }
+    style = if time % hour == 0 { "time strong" } else { "time" }
+    for y in [frame.top - 16.0, frame.bottom() + 25.0] {
+      parts.push("<text class='{style}' x='{x}' y='{px(y)}'>{clock.minute_text(time)}</text>\n")
+    }
+  }
+
+  parts
+}
+
+fn stations(frame: Frame) -> List<Html> {
+  name_heights = frame.name_heights()
+  var parts = List<Html>()
+  for at, station in frame.stations { parts += station_row(frame, station, name_heights[at]) }
+  parts
+}
+
+fn station_row(frame: Frame, station: Station, name_y: F64) -> List<Html> {
+  y = px(frame.y(station.metres))
+  baseline = px(name_y + 4.5)
+  style = if station.passing_tracks > 0 { "passing" } else { "plain" }
+  name_style = if station.passing_tracks > 0 { "station strong" } else { "station" }
+  tracks = if station.passing_tracks > 0 { " +{station.passing_tracks}" } else { "" }
+  left = px(frame.left)
+  right = px(frame.right())
+  var parts: List<Html> = [
+    "<line class='{style}' x1='{left}' y1='{y}' x2='{right}' y2='{y}'/>\n",
+    "<text class='{name_style} end' x='{px(frame.left - 66.0)}' y='{baseline}'>{station.name}</text>\n",
+    "<text class='km end' x='{px(frame.left - 14.0)}' y='{baseline}'>{kilometres_text(station.metres)}</text>\n",
+    "<text class='{name_style}' x='{px(frame.right() + 14.0)}' y='{baseline}'>{station.name}<tspan class='km'>{tracks}</tspan></text>\n",
+  ]
+
+  var x = frame.left + names_every
+  while x < frame.right() - names_every / 2.0 {
+    parts.push("<text class='km' x='{px(x)}' y='{px(name_y - 4.0)}'>{station.name}</text>\n")
+    x += names_every
+  }
+
+  parts
+}

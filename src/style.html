@@ -1,0 +1,17 @@
+<style>
+text { font-family: Helvetica, Arial, sans-serif; font-size: 12px; fill: #28303b }
+.title { font-size: 22px; font-weight: bold }
+.summary { font-size: 13px; fill: #5d6673 }
+.station { font-size: 13px }
+.km { font-size: 11px; font-weight: normal; fill: #737c88 }
+.time { text-anchor: middle }
+.strong { font-weight: bold }
+.end { text-anchor: end }
+.minor { stroke: #1d2a3a; stroke-opacity: 0.06 }
+.major { stroke: #1d2a3a; stroke-opacity: 0.13 }
+.hour { stroke: #1d2a3a; stroke-opacity: 0.32 }
+.midnight { stroke: #1d2a3a; stroke-opacity: 0.55; stroke-width: 1.5 }
+.plain { stroke: #a3abb5; stroke-dasharray: 2 3 }
+.passing { stroke: #7d8794; stroke-width: 1.2 }
+.train { fill: none; stroke-width: 1.8; stroke-linejoin: round; stroke-linecap: round }
+</style>
