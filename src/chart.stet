@@ -4,6 +4,7 @@ import ./clock
 import ./findings { Findings }
 import ./frame { Frame, Point, Scale, points_text, px, text_width }
 import ./grid
+import ./labels { Layout }
 import ./report
 import ./spans { Span }
 import ./timetable { Timetable, Train }
@@ -28,6 +29,11 @@ pub fn svg(timetable: Timetable, findings: Findings, view: View) -> Text {
   colours = class_colours(timetable.trains)
   runs = timetable.trains.flat_map(train => runs_of(train, colours[train.class], frame))
   lines = runs.map(run => draw_run(run, "train"))
+  var layout = Layout(frame.left, frame.right())
+  for run in runs { layout.avoid_line(run.points) }
+  var numbers = List<Html>()
+  for run in runs { numbers.push(draw_label(edit layout, run, "number")) }
+
   (key, key_end) = draw_key(colours)
   width = px(
     [
@@ -47,6 +53,8 @@ pub fn svg(timetable: Timetable, findings: Findings, view: View) -> Text {
     <text class="summary" x="{px(page_margin)}" y="58">{report.summary(timetable, findings)}</text>
     {key}{grid.draw(frame)}<g id="trains" clip-path="url(#plot)">
     {lines}</g>
+    <g id="labels">
+    {numbers}</g>
     </svg>
 
     """
@@ -83,6 +91,12 @@ fn runs_of(train: Train, colour: Str, frame: Frame) -> List<Run> {
 
 fn draw_run(run: Run, class: Str) -> Html {
   "<polyline class='{class}' stroke='{run.colour}' points='{points_text(run.points)}'><title>{run.number}</title></polyline>\n"
+}
+
+fn draw_label(edit layout: Layout, run: Run, class: Str) -> Html {
+  label = layout.place(run.points, text_width(run.number, 12.0)) else return ""
+  transform = "translate({px(label.at.x)} {px(label.at.y)}) rotate({px(label.degrees)})"
+  "<g transform='{transform}'><text class='{class}' fill='{run.colour}' y='-4'>{run.number}</text></g>\n"
 }
 
 // Returns a row that explains the chart, and where it ends.

@@ -20,6 +20,11 @@ test "on a whole day, a train that runs through midnight is drawn at both edges"
   expect chart_of(night_train, whole_day).count("<polyline") == 2
 }
 
+test "each piece of a train has its number" {
+  expect chart_of(night_train).count(">N1</text>") == 1
+  expect chart_of(night_train, whole_day).count(">N1</text>") == 2
+}
+
 test "a line with no trains is drawn for a whole day" { expect chart_of("").contains(">12:00<") }
 
 test "names can't put markup in the chart" {

@@ -1,5 +1,6 @@
 <style>
-text { font-family: Helvetica, Arial, sans-serif; font-size: 12px; fill: #28303b }
+svg { fill: #28303b }
+text { font-family: Helvetica, Arial, sans-serif; font-size: 12px }
 .title { font-size: 22px; font-weight: bold }
 .summary { font-size: 13px; fill: #5d6673 }
 .station { font-size: 13px }
@@ -14,4 +15,5 @@ text { font-family: Helvetica, Arial, sans-serif; font-size: 12px; fill: #28303b
 .plain { stroke: #a3abb5; stroke-dasharray: 2 3 }
 .passing { stroke: #7d8794; stroke-width: 1.2 }
 .train { fill: none; stroke-width: 1.8; stroke-linejoin: round; stroke-linecap: round }
+.number { font-weight: bold; text-anchor: middle; stroke: #fff; stroke-width: 2.5; stroke-linejoin: round; paint-order: stroke }
 </style>

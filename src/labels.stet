@@ -1,0 +1,113 @@
+// Finds a clear place for each label along the slope of its line.
+import ./frame { Point }
+
+// The middle of the line that the text sits on, which is turned `degrees` clockwise.
+pub data Label { at: Point, degrees: F64 }
+
+// A straight piece of a line, from left to right.
+data Segment { from: Point, to: Point }
+
+// The page is divided into square cells, to keep track of what's where.
+type Cell = (Int, Int)
+
+pub type Layout { left: F64, right: F64, lines: Map<Cell, Int> = Map(), covered: Set<Cell> = Set() }
+
+const cell_size = 6.0
+
+// Where a label may go on a segment, with the best first.
+const shares = [0.5, 0.3, 0.7]
+
+// What a place costs, compared with 1 for each cell in which a line crosses the label.
+const cost_of_covering = 20
+const cost_of_overhanging = 200
+const cost_of_level = 100_000
+
+// Labels are kept between `left` and `right`.
+pub fn Layout.new(left: F64, right: F64) -> Layout { Layout { left, right } }
+
+pub fn Layout.avoid_line(edit self, points: [Point]) {
+  for segment in @visible_segments(points) {
+    steps = whole(segment.length() / cell_size) + 1
+    for step in 0..steps {
+      @lines.increment(cell_of(segment.point_at(F64(step) / F64(steps))))
+    }
+  }
+}
+
+pub fn Layout.avoid_square(edit self, centre: Point, reach: F64) {
+  (left, top) = cell_of(Point { x: centre.x - reach, y: centre.y - reach })
+  (right, bottom) = cell_of(Point { x: centre.x + reach, y: centre.y + reach })
+  for column in left..=right {
+    for row in top..=bottom { @covered.add((column, row)) }
+  }
+}
+
+// Returns the clearest place for text of this width, which later labels then avoid. There's always
+// one, however crowded the chart is, unless the line is off the plot.
+pub fn Layout.place(edit self, points: [Point], width: F64) -> Label? {
+  var choices = List<(Int, Label)>()
+  for segment in @visible_segments(points) {
+    for share in shares {
+      label = Label { at: segment.point_at(share), degrees: segment.degrees() }
+      overhangs = segment.length() * min(share, 1.0 - share) < width / 2.0
+      cost = @crowding(label, width)
+        + (if overhangs { cost_of_overhanging } else { 0 })
+        + (if segment.from.y == segment.to.y { cost_of_level } else { 0 })
+      choices.push((cost, label))
+    }
+  }
+
+  (_, best) = try choices.min_by(choice => choice.0)
+  for height in [2.0, 6.0, 10.0, 14.0] { @covered.extend(cells_along(best, width + 8.0, height)) }
+  best
+}
+
+fn Layout.crowding(self, label: Label, width: F64) -> Int {
+  cells_along(label, width, 9.0).sum(cell => {
+    (@lines.get(cell) else 0) + (if @covered.has(cell) { cost_of_covering } else { 0 })
+  })
+}
+
+// Returns the cells under a label, at this height above its line.
+fn cells_along(label: Label, width: F64, height: F64) -> List<Cell> {
+  across = label.degrees.to_radians().cos()
+  down = label.degrees.to_radians().sin()
+  steps = whole(width / 4.0) + 1
+  List.filled_by(steps + 1, step => {
+    along = width * (F64(step) / F64(steps) - 0.5)
+    cell_of(Point {
+      x: label.at.x + along * across + height * down,
+      y: label.at.y + along * down - height * across,
+    })
+  })
+}
+
+fn Layout.visible_segments(self, points: [Point]) -> List<Segment> {
+  var segments = List<Segment>()
+  for at in 1..points.size {
+    segment = Segment { from: points[at - 1], to: points[at] }
+    left = max(segment.from.x, @left)
+    right = min(segment.to.x, @right)
+    if left < right {
+      segments.push(Segment { from: segment.at_x(left), to: segment.at_x(right) })
+    }
+  }
+
+  segments
+}
+
+fn Segment.point_at(self, share: F64) -> Point {
+  Point { x: @from.x + share * (@to.x - @from.x), y: @from.y + share * (@to.y - @from.y) }
+}
+
+fn Segment.at_x(self, x: F64) -> Point { @point_at((x - @from.x) / (@to.x - @from.x)) }
+
+fn Segment.length(self) -> F64 { (@to.x - @from.x).hypot(@to.y - @from.y) }
+
+fn Segment.degrees(self) -> F64 { (@to.y - @from.y).atan2(@to.x - @from.x).to_degrees() }
+
+fn cell_of(point: Point) -> Cell { (whole(point.x / cell_size), whole(point.y / cell_size)) }
+
+fn whole(value: F64) -> Int {
+  value.floor().to_int() else panic("the page has a finite size")
+}

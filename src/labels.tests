@@ -1,0 +1,35 @@
+fn point(x: F64, y: F64) -> Point { Point { x, y } }
+
+const falling = [point(0.0, 0.0), point(200.0, 200.0)]
+
+test "a label lies along its line, whichever way that slopes" {
+  var layout = Layout(0.0, 1000.0)
+  expect layout.place(falling, 30.0) == Label { at: point(100.0, 100.0), degrees: 45.0 }
+  expect layout.place([point(400.0, 200.0), point(600.0, 0.0)], 30.0)
+    == Label { at: point(500.0, 100.0), degrees: -45.0 }
+}
+
+test "a label moves away from another label, a circle or a line that crosses it" {
+  var layout = Layout(0.0, 1000.0)
+  match each(0..3) {
+    0 => _ = layout.place(falling, 30.0)
+    1 => layout.avoid_square(point(100.0, 100.0), 12.0)
+    else => layout.avoid_line([point(0.0, 200.0), point(200.0, 0.0)])
+  }
+
+  expect layout.place(falling, 30.0)?.at == point(60.0, 60.0)
+}
+
+test "a label is on the part of its line that's shown" {
+  var layout = Layout(100.0, 1000.0)
+  expect layout.place(falling, 30.0)?.at == point(150.0, 150.0)
+  expect layout.place([point(0.0, 0.0), point(90.0, 90.0)], 30.0) is none
+}
+
+test "a label goes on a slope and not on a stop, and has a place however crowded it is" {
+  var layout = Layout(0.0, 1000.0)
+  for _ in 0..20 {
+    expect layout.place([point(0.0, 0.0), point(500.0, 0.0), point(510.0, 10.0)], 30.0)?.degrees
+      == 45.0
+  }
+}
