@@ -1,10 +1,13 @@
 // Draws a timetable and its findings as an SVG picture.
 import markup
+import ./captions { KeyEntry, Section, margin }
+import ./circles
 import ./clock
 import ./findings { Findings }
 import ./frame { Frame, Point, Scale, points_text, px, text_width }
 import ./grid
 import ./labels { Layout }
+import ./marks { Kind }
 import ./report
 import ./spans { Span }
 import ./timetable { Timetable, Train }
@@ -14,12 +17,10 @@ pub data View { shown: Span? = none, scale: Scale? = none }
 
 const style: Html = embed "style.html"
 
-// Red is kept for conflicts, and green for the extra train.
+// Reds are kept for conflicts, and green for the extra train.
 const palette: List<Text> = [
-  "#1f5fb4", "#2f3845", "#8a46b5", "#a8690c", "#0f8fae", "#c0508f", "#7d5a44",
+  "#1f5fb4", "#2f3845", "#8046c0", "#96701a", "#0f8fae", "#7c8799", "#6b4635",
 ]
-
-const page_margin = 24.0
 
 // One day's run of a train.
 data Run { number: Text, colour: Text, points: List<Point> }
@@ -28,34 +29,35 @@ pub fn svg(timetable: Timetable, findings: Findings, view: View) -> Text {
   frame = Frame(timetable.stations, view.shown else busy_hours(timetable, findings), view.scale)
   colours = class_colours(timetable.trains)
   runs = timetable.trains.flat_map(train => runs_of(train, colours[train.class], frame))
-  lines = runs.map(run => draw_run(run, "train"))
+  circled = circles.in_frame(findings.marks, frame)
+
   var layout = Layout(frame.left, frame.right())
   for run in runs { layout.avoid_line(run.points) }
+  for circle in circled { circle.reserve(edit layout) }
   var numbers = List<Html>()
   for run in runs { numbers.push(draw_label(edit layout, run, "number")) }
 
-  (key, key_end) = draw_key(colours)
-  width = px(
-    [
-      frame.right() + frame.left,
-      key_end,
-      text_width(timetable.title, 22.0) + 2.0 * page_margin,
-    ].max() else never
-  )
-  height = px(frame.bottom() + 48.0)
+  (key, key_width) = captions.draw_key(key_entries(colours, findings))
+  title_width = text_width(timetable.title, 22.0) + 2.0 * margin
+  page_width = max(frame.right() + frame.left, max(key_width, title_width)).ceil()
+  sections = [Section { heading: "Conflicts", lines: circles.notes(circled, findings.marks.size) }]
+  (notes, page_height) = captions.draw_notes(sections, frame.bottom() + 44.0, page_width)
+  (width, height) = (px(page_width), px(page_height))
 
   page: Html = """
     <svg xmlns="http://www.w3.org/2000/svg" width="{width}" height="{height}" viewBox="0 0 {width} {height}">
     <title>{timetable.title}</title>
     {style}<rect width="100%" height="100%" fill="#fff"/>
     <clipPath id="plot"><rect x="{px(frame.left)}" y="0" width="{px(frame.width)}" height="{height}"/></clipPath>
-    <text class="title" x="{px(page_margin)}" y="38">{timetable.title}</text>
-    <text class="summary" x="{px(page_margin)}" y="58">{report.summary(timetable, findings)}</text>
+    <text class="title" x="{px(margin)}" y="38">{timetable.title}</text>
+    <text class="summary" x="{px(margin)}" y="58">{report.summary(timetable, findings)}</text>
     {key}{grid.draw(frame)}<g id="trains" clip-path="url(#plot)">
-    {lines}</g>
+    {runs.map(run => draw_run(run, "train"))}</g>
     <g id="labels">
     {numbers}</g>
-    </svg>
+    <g id="conflicts">
+    {circled.map(circle => circle.draw())}</g>
+    {notes}</svg>
 
     """
   page.xml()
@@ -99,24 +101,25 @@ fn draw_label(edit layout: Layout, run: Run, class: Str) -> Html {
   "<g transform='{transform}'><text class='{class}' fill='{run.colour}' y='-4'>{run.number}</text></g>\n"
 }
 
-// Returns a row that explains the chart, and where it ends.
-fn draw_key(colours: Map<Text, Text>) -> (List<Html>, F64) {
-  var entries = List<(Html, Text)>()
+fn key_entries(colours: Map<Text, Text>, findings: Findings) -> List<KeyEntry> {
+  var entries = List<KeyEntry>()
   for class, colour in colours {
     if class.is_empty() { continue }
-    entries.push(("<path class='train' stroke='{colour}' d='M0 0h22'/>", class))
+    entries.push(KeyEntry {
+      sample: "<path class='train' stroke='{colour}' d='M0 0h22'/>",
+      words: class,
+    })
   }
 
-  entries.push(("<path class='passing' d='M0 0h22'/>", "Station with passing tracks"))
-  entries.push(("<path class='plain' d='M0 0h22'/>", "With none"))
-
-  var parts = List<Html>(), x = page_margin
-  for (sample, words) in entries {
-    parts.push(
-      "<g transform='translate({px(x)} 76)'>{sample}<text x='28' y='4'>{words}</text></g>\n"
-    )
-    x += 42.0 + text_width(words, 11.0)
+  for kind in Kind.all {
+    if not findings.marks.any(mark => mark.kind == kind) { continue }
+    sample: Html =
+      "<circle class='conflict' cx='14' r='7' fill='none' stroke='{circles.colour_of(kind)}'/>"
+    entries.push(KeyEntry { sample, words: circles.name_of(kind) })
   }
 
-  (parts, x)
+  entries + [
+    KeyEntry { sample: "<path class='passing' d='M0 0h22'/>", words: "Passing tracks" },
+    KeyEntry { sample: "<path class='plain' d='M0 0h22'/>", words: "No passing track" },
+  ]
 }

@@ -31,3 +31,30 @@ test "names can't put markup in the chart" {
   chart = chart_of("title <script>&; train <script> <script>; 06:00 Ash; 06:30 Dale")
   expect not chart.contains("<script") and chart.contains("&lt;script&gt;&amp;")
 }
+
+const overtaken = night_train + "train N2; 23:48 Ash; 23:52 Birch"
+
+test "a conflict is circled, and explained below" {
+  chart = chart_of(overtaken)
+  expect chart.count(`<circle class="conflict" cx`) == 1
+  expect chart.contains(
+    ">1. 23:50:00, Ash to Birch, km 15: N2 overtakes N1 on the same track</text>"
+  )
+  expect not chart_of(night_train).contains("<circle")
+}
+
+test "a chart of part of the day counts the conflicts that it leaves out" {
+  chart = chart_of(overtaken, View { shown: Span { start: 0, length: clock.hour } })
+  expect chart.contains("Outside the times shown: 1 conflict.")
+}
+
+test "every conflict is circled, even if there are too many to list" {
+  var trains = ""
+  for at in 0..50 {
+    trains.add("train T{at}; 06:{at.zero_pad(2)} Ash; 07:{at.zero_pad(2)} Birch;")
+  }
+
+  chart = chart_of(trains)
+  expect chart.count(`<circle class="conflict" cx`) == 98
+  expect chart.contains("And 58 more")
+}

@@ -16,4 +16,5 @@ text { font-family: Helvetica, Arial, sans-serif; font-size: 12px }
 .passing { stroke: #7d8794; stroke-width: 1.2 }
 .train { fill: none; stroke-width: 1.8; stroke-linejoin: round; stroke-linecap: round }
 .number { font-weight: bold; text-anchor: middle; stroke: #fff; stroke-width: 2.5; stroke-linejoin: round; paint-order: stroke }
+.conflict { fill-opacity: 0.12; stroke-width: 2.2 }
 </style>

@@ -1,0 +1,77 @@
+// Circles the conflicts, and lists them under the chart by the numbers that the report gives them.
+import markup
+import ./clock
+import ./frame { Frame, Point, px }
+import ./labels { Layout }
+import ./marks { Kind, Mark }
+
+pub data Circle { number: Int, mark: Mark, centre: Point }
+
+const radius = 11.0
+
+// Beyond this many, the list would dwarf the chart. Each circle still has its words as a tooltip.
+const most_listed = 40
+
+pub table colour_of(kind: Kind) -> Str {
+  :too_close => "#e8730c"
+  :no_track  => "#c2188f"
+  :overtake  => "#d91e1e"
+}
+
+pub table name_of(kind: Kind) -> Str {
+  :too_close => "Too close"
+  :no_track  => "No free track"
+  :overtake  => "Impossible overtake"
+}
+
+pub fn in_frame(marks: [Mark], frame: Frame) -> List<Circle> {
+  var circles = List<Circle>()
+  for at, mark in marks {
+    for seconds in frame.showings(mark.time, 0) {
+      circles.push(Circle {
+        number: at + 1,
+        mark,
+        centre: Point { x: frame.x(seconds), y: frame.y(mark.metres) },
+      })
+    }
+  }
+
+  circles
+}
+
+pub fn Circle.reserve(self, edit layout: Layout) { layout.avoid_square(@centre, radius + 8.0) }
+
+pub fn Circle.draw(self) -> Html {
+  colour = colour_of(@mark.kind)
+  x = @centre.x
+  y = @centre.y
+  """
+    <g fill="{colour}"><title>{@words()}</title>
+    <circle class="conflict" cx="{px(x)}" cy="{px(y)}" r="{px(radius)}" stroke="{colour}"/>
+    <text class="number" x="{px(x + radius + 8.0)}" y="{px(y - 4.0)}">{@number}</text></g>
+
+    """
+}
+
+fn Circle.words(self) -> Text {
+  "{@number}. {clock.time_text(@mark.time)}, {@mark.location}: {@mark.reasons.join("; ")}"
+}
+
+// Returns the lines of the list. It says how many it leaves out, so that a chart of part of the day
+// can't pass for a clean timetable.
+pub fn notes(circles: [Circle], mark_count: Int) -> List<Text> {
+  var shown = copy circles
+  shown.dedup_by(circle => circle.number)
+  var lines = shown.first_items(most_listed).map(circle => circle.words())
+  if shown.size > most_listed {
+    lines.push("And {(shown.size - most_listed).with_commas()} more, which `check` lists.")
+  }
+
+  if mark_count > shown.size {
+    lines.push(
+      "Outside the times shown: {(mark_count - shown.size).with_noun("conflict", "conflicts")}."
+    )
+  }
+
+  lines
+}
