@@ -1,14 +1,15 @@
 // Draws a timetable and its findings as an SVG picture.
 import markup
 import ./captions { KeyEntry, Section, margin }
-import ./circles
+import ./circles { Circle }
 import ./clock
-import ./findings { Findings }
+import ./findings { Findings, Room }
 import ./frame { Frame, Point, Scale, points_text, px, text_width }
 import ./grid
 import ./labels { Layout }
 import ./marks { Kind }
 import ./report
+import ./shading { Band }
 import ./spans { Span }
 import ./timetable { Timetable, Train }
 
@@ -30,17 +31,16 @@ pub fn svg(timetable: Timetable, findings: Findings, view: View) -> Text {
   colours = class_colours(timetable.trains)
   runs = timetable.trains.flat_map(train => runs_of(train, colours[train.class], frame))
   circled = circles.in_frame(findings.marks, frame)
-
-  var layout = Layout(frame.left, frame.right())
-  for run in runs { layout.avoid_line(run.points) }
-  for circle in circled { circle.reserve(edit layout) }
-  var numbers = List<Html>()
-  for run in runs { numbers.push(draw_label(edit layout, run, "number")) }
+  bands = findings.room.map(room => shading.in_frame(room, frame)) else []
+  extra_runs = findings.room?.next_fit.map(extra => runs_of(extra, shading.colour, frame)) else []
 
   (key, key_width) = captions.draw_key(key_entries(colours, findings))
   title_width = text_width(timetable.title, 22.0) + 2.0 * margin
   page_width = max(frame.right() + frame.left, max(key_width, title_width)).ceil()
-  sections = [Section { heading: "Conflicts", lines: circles.notes(circled, findings.marks.size) }]
+  var sections: List<Section> = [
+    Section { heading: "Conflicts", lines: circles.notes(circled, findings.marks.size) },
+  ]
+  if findings.room is some(room) { sections.push(room_notes(timetable, room)) }
   (notes, page_height) = captions.draw_notes(sections, frame.bottom() + 44.0, page_width)
   (width, height) = (px(page_width), px(page_height))
 
@@ -51,10 +51,14 @@ pub fn svg(timetable: Timetable, findings: Findings, view: View) -> Text {
     <clipPath id="plot"><rect x="{px(frame.left)}" y="0" width="{px(frame.width)}" height="{height}"/></clipPath>
     <text class="title" x="{px(margin)}" y="38">{timetable.title}</text>
     <text class="summary" x="{px(margin)}" y="58">{report.summary(timetable, findings)}</text>
-    {key}{grid.draw(frame)}<g id="trains" clip-path="url(#plot)">
+    {key}<g id="windows" clip-path="url(#plot)">
+    {bands.map(band => band.draw())}</g>
+    {grid.draw(frame)}<g id="extra" clip-path="url(#plot)">
+    {extra_runs.map(run => draw_run(run, "train extra"))}</g>
+    <g id="trains" clip-path="url(#plot)">
     {runs.map(run => draw_run(run, "train"))}</g>
     <g id="labels">
-    {numbers}</g>
+    {draw_labels(runs + extra_runs, bands, circled, frame)}</g>
     <g id="conflicts">
     {circled.map(circle => circle.draw())}</g>
     {notes}</svg>
@@ -95,10 +99,36 @@ fn draw_run(run: Run, class: Str) -> Html {
   "<polyline class='{class}' stroke='{run.colour}' points='{points_text(run.points)}'><title>{run.number}</title></polyline>\n"
 }
 
-fn draw_label(edit layout: Layout, run: Run, class: Str) -> Html {
-  label = layout.place(run.points, text_width(run.number, 12.0)) else return ""
+// Trains choose their places first, since their numbers matter most.
+fn draw_labels(runs: [Run], bands: [Band], circled: [Circle], frame: Frame) -> List<Html> {
+  var layout = Layout(frame.left, frame.right()), parts = List<Html>()
+  for run in runs { layout.avoid_line(run.points) }
+  for circle in circled { circle.reserve(edit layout) }
+  for run in runs {
+    parts.push(draw_label(edit layout, run.points, run.number, run.colour, "number"))
+  }
+
+  for band in bands {
+    middle = band.middle else continue
+    parts.push(draw_label(edit layout, middle, band.words, shading.colour, "times"))
+  }
+
+  parts
+}
+
+fn draw_label(edit layout: Layout, line: [Point], words: Str, colour: Str, class: Str) -> Html {
+  label = layout.place(line, text_width(words, 11.0)) else return ""
   transform = "translate({px(label.at.x)} {px(label.at.y)}) rotate({px(label.degrees)})"
-  "<g transform='{transform}'><text class='{class}' fill='{run.colour}' y='-4'>{run.number}</text></g>\n"
+  "<g transform='{transform}'><text class='{class}' fill='{colour}' y='-4'>{words}</text></g>\n"
+}
+
+fn room_notes(timetable: Timetable, room: Room) -> Section {
+  var lines: List<Text> = [report.room_summary(timetable, room)]
+  if not room.windows.is_empty() {
+    lines.push(room.windows.map(window => report.window_text(window)).join(", "))
+  }
+
+  Section { heading: "Room for one more", lines }
 }
 
 fn key_entries(colours: Map<Text, Text>, findings: Findings) -> List<KeyEntry> {
@@ -116,6 +146,18 @@ fn key_entries(colours: Map<Text, Text>, findings: Findings) -> List<KeyEntry> {
     sample: Html =
       "<circle class='conflict' cx='14' r='7' fill='none' stroke='{circles.colour_of(kind)}'/>"
     entries.push(KeyEntry { sample, words: circles.name_of(kind) })
+  }
+
+  if findings.room is some(room) and room.next_fit is some(extra) {
+    entries.push(KeyEntry {
+      sample: "<path class='window' d='M0 -6h14l8 12h-14z'/>",
+      words: "Room for {extra.number}",
+    })
+
+    entries.push(KeyEntry {
+      sample: "<path class='train extra' stroke='{shading.colour}' d='M0 0h22'/>",
+      words: "{extra.number} at {clock.time_text(extra.departure())}",
+    })
   }
 
   entries + [

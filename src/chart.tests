@@ -58,3 +58,20 @@ test "every conflict is circled, even if there are too many to list" {
   expect chart.count(`<circle class="conflict" cx`) == 98
   expect chart.contains("And 58 more")
 }
+
+test "the extra is drawn where it next fits, beside its windows" {
+  chart = chart_of(night_train + "extra X; 23:44 Ash; 00:14 Dale")
+
+  // The one window comes in at the left and goes out at the right.
+  expect chart.count("<polygon") == 2
+  expect chart.contains(">X</text>") and chart.contains(">X at 23:48:00<")
+  expect chart.contains(">23:48:00 to 23:42:00<")
+}
+
+test "an extra that never fits is neither shaded nor drawn" {
+  chart = chart_of(
+    "clearance 12h; train A; 06:00 Cedar; 06:10 Dale; extra X; 12:00 12:01 Cedar; 12:10 Dale"
+  )
+  expect not chart.contains("<polygon") and chart.count("<polyline") == 1
+  expect chart.contains("leave Cedar at any time of day")
+}

@@ -24,7 +24,7 @@ pub const row_height = 16.0
 
 const least_width = 1200.0
 const least_default_scale = 8.0
-const header_height = 118.0
+const header_height = 132.0
 
 pub fn Frame.new(stations: [Station], shown: Span, scale: Scale?) -> Frame {
   minutes = F64(shown.length) / F64(minute)

@@ -51,7 +51,9 @@ fn times(frame: Frame) -> List<Html> {
 
 fn stations(frame: Frame) -> List<Html> {
   name_heights = frame.name_heights()
-  var parts = List<Html>()
+  var parts: List<Html> = [
+    "<text class='km end' x='{px(frame.left - 26.0)}' y='{px(frame.top - 16.0)}'>km</text>\n",
+  ]
   for at, station in frame.stations { parts += station_row(frame, station, name_heights[at]) }
   parts
 }

@@ -17,4 +17,8 @@ text { font-family: Helvetica, Arial, sans-serif; font-size: 12px }
 .train { fill: none; stroke-width: 1.8; stroke-linejoin: round; stroke-linecap: round }
 .number { font-weight: bold; text-anchor: middle; stroke: #fff; stroke-width: 2.5; stroke-linejoin: round; paint-order: stroke }
 .conflict { fill-opacity: 0.12; stroke-width: 2.2 }
+.extra { stroke-dasharray: 7 5 }
+.window { fill: #d9f2e1; stroke: #8fd1a8; stroke-width: 0.6 }
+.departures { fill: #35ab68 }
+.times { font-size: 11px; text-anchor: middle }
 </style>
