@@ -128,6 +128,8 @@ pub fn Train.stays(self, train: Size) -> List<Stay> {
 
 // Returns the stays of every train but the extra.
 pub fn Timetable.stays(self) -> List<Stay> {
+  // A stay that was listed twice would take two tracks.
+  claim result.size == @trains.sum(train => train.calls.size)
   claim every index, train in @trains {
     every stay in train.stays(index) { result.has(stay) }
   }
