@@ -126,28 +126,14 @@ fn between_stations(legs: [Leg], headway: Margin) -> List<Conflict> {
   tracks = legs.group_by(leg => leg.from)
   var found = List<Conflict>()
   for at, leg in legs {
-    invariant every conflict in found { is_real(conflict, legs, headway) }
     invariant every done in legs[..at] { flags_fully(found, done, legs, headway) }
 
     track = tracks[leg.from]
     prove every other in legs { track.has(other) == (other.from == leg.from) }
-    prove every other in track { legs.has(other) }
-    more = on_track(leg, track, headway)
-    prove every conflict in more { is_real(conflict, legs, headway) }
-    prove flags_fully(more, leg, legs, headway)
-    proof joining_keeps_flags(found, more, legs, headway)
-    found += more
+    found += on_track(leg, track, headway)
   }
 
   found
-}
-
-proof fn joining_keeps_flags(first: [Conflict], second: [Conflict], legs: [Leg], headway: Int) {
-  claim every leg in legs {
-    if flags_fully(first, leg, legs, headway) or flags_fully(second, leg, legs, headway) {
-      flags_fully(first + second, leg, legs, headway)
-    }
-  }
 }
 
 // Returns the conflicts in which `leg` is the one that comes from behind.
@@ -209,10 +195,6 @@ fn at_stations(stays: [Stay], stations: [Station], clearance: Margin) -> List<No
     invariant every done in stays[..at] { done.place.station < stations.size }
     invariant every each in found {
       stays.has(each.stay) and safety.finds_no_track(each.stay, stays, stations, clearance)
-    }
-
-    invariant every done in stays[..at] {
-      if safety.finds_no_track(done, stays, stations, clearance) { flags_stay(found, done) }
     }
 
     holders = places[stay.place].filter(

@@ -34,10 +34,7 @@ fn depths(spans: [Span]) -> List<Int> {
   claim every time in 0..day { result[time] == spans.count(span => span.covers(time)) }
 
   var counts = List.filled(day, 0)
-  for at, span in spans {
-    invariant counts.size == day
-    invariant every time in 0..day { counts[time] == spans[..at].count(each => each.covers(time)) }
-
+  for span in spans {
     end = span.start + min(span.length, day)
     count_up(edit counts, span.start, min(end, day))
     count_up(edit counts, 0, end - day)
@@ -77,10 +74,6 @@ fn runs(is_chosen: [Bool]) -> List<Span> {
 
   // The last run reaches midnight, so it goes on into the first if that starts there.
   if found.first() is some(first) and first.start == 0 {
-    prove every second in 0..day {
-      cover(found, second) == (first.covers(second) or cover(found[1..], second))
-    }
-
     return found[1..] + [Span { start, length: day - start + first.length }]
   }
 

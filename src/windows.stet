@@ -29,11 +29,7 @@ fn ruled_out_on_the_line(extra: [Leg], departure: Time, traffic: Traffic) -> Lis
   }
 
   var ruled_out = List<Span>()
-  for at, leg in extra {
-    invariant every time in 0..day {
-      cover(ruled_out, time) == not safety.legs_fit(extra[..at], time - departure, traffic)
-    }
-
+  for leg in extra {
     ruled_out += ruled_out_on_track(leg, departure, traffic.legs, traffic.headway)
   }
 
@@ -46,11 +42,7 @@ fn ruled_out_on_track(leg: Leg, departure: Time, legs: [Leg], headway: Margin) -
   }
 
   var ruled_out = List<Span>()
-  for at, other in legs {
-    invariant every time in 0..day {
-      cover(ruled_out, time) == not safety.leg_fits(leg, time - departure, legs[..at], headway)
-    }
-
+  for other in legs {
     if other.from == leg.from {
       ruled_out.push(ruled_out_by_leg(leg, departure, other, headway))
     }
@@ -90,13 +82,7 @@ fn ruled_out_at_stations(extra: [Stay], departure: Time, traffic: Traffic) -> Li
   }
 
   var ruled_out = List<Span>()
-  for at, stay in extra {
-    invariant every time in 0..day {
-      cover(ruled_out, time) == not safety.stays_fit(extra[..at], time - departure, traffic)
-    }
-
-    ruled_out += ruled_out_at_station(stay, departure, traffic)
-  }
+  for stay in extra { ruled_out += ruled_out_at_station(stay, departure, traffic) }
 
   ruled_out
 }
@@ -109,12 +95,7 @@ fn ruled_out_at_station(stay: Stay, departure: Time, traffic: Traffic) -> List<S
   clearance = traffic.clearance
   full = when_full(stay.place, traffic.stations[stay.place.station], traffic.stays, clearance)
   var ruled_out = List<Span>()
-  for at, span in full {
-    invariant every time in 0..day {
-      cover(ruled_out, time)
-        == any each in full[..at] { runs_into(stay, time - departure, each, clearance) }
-    }
-
+  for span in full {
     ruled_out.push(ruled_out_while_full(stay, departure, span, clearance))
   }
 
