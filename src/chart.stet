@@ -103,6 +103,7 @@ fn draw_run(run: Run, class: Str) -> Html {
 fn draw_labels(runs: [Run], bands: [Band], circled: [Circle], frame: Frame) -> List<Html> {
   var layout = Layout(frame.left, frame.right()), parts = List<Html>()
   for run in runs { layout.avoid_line(run.points) }
+  for band in bands { layout.avoid_line([band.opens, band.closes]) }
   for circle in circled { circle.reserve(edit layout) }
   for run in runs {
     parts.push(draw_label(edit layout, run.points, run.number, run.colour, "number"))

@@ -22,7 +22,7 @@ data ChartOptions {
   out: cli.File?,     // save the chart here, and don't print it
   from: TimeOption?,  // the time at the left edge
   to: TimeOption?,    // the time at the right edge, which may be after midnight
-  scale: Scale?,      // pixels for each minute, from 1 to 120
+  scale: Scale?,      // pixels for each minute
 } where (from is none) == (to is none), "--from and --to go together"
 
 data TimeOption { time: Time }

@@ -20,5 +20,5 @@ text { font-family: Helvetica, Arial, sans-serif; font-size: 12px }
 .extra { stroke-dasharray: 7 5 }
 .window { fill: #d9f2e1; stroke: #8fd1a8; stroke-width: 0.6 }
 .departures { fill: #35ab68 }
-.times { font-size: 11px; text-anchor: middle }
+.times { font-size: 11px; text-anchor: middle; stroke: #d9f2e1; stroke-width: 3; stroke-linejoin: round; paint-order: stroke }
 </style>
