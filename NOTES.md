@@ -21,3 +21,20 @@
 5. A departure is shaded only if the extra train conflicts with nothing along its whole run, and every
    such departure is shaded.
 6. A mistake in the timetable is refused with its line number, and never drawn as something else.
+
+## Other rules
+- Times have no dates, so a stop, or a run between two listed stations, has to be under 12 hours. A
+  longer one is refused as a time that goes backward. A headway or a clearance is from 1s to 12h.
+- A passing time is rounded to the nearest second, and a train needs at least a second between
+  stations.
+- A train can't turn back, and no two trains or stations have the same number or name.
+- A train takes a track at its first and last stations too, for the times that are written and the
+  clearance after them. The headway applies to its leaving the first and arriving at the last.
+- A train that's too close to several others is named with the one just ahead of it.
+- Conflicts at the same place, in the same direction and second, share a circle and count as one. The
+  circle has the colour of the most serious.
+- Conflicts are numbered from the end of the day's longest break in service, the same way in the chart
+  and in `check`. The chart lists the first 40 that it shows, and counts the rest.
+- Both ends of a window are times at which the extra can leave. Conflicts among the other trains don't
+  close a window, unless the extra would be part of one.
+- `chart` exits with 0 even if there are conflicts, and refuses to save over the timetable.
