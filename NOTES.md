@@ -31,6 +31,9 @@
 - A train takes a track at its first and last stations too, for the times that are written and the
   clearance after them. The headway applies to its leaving the first and arriving at the last.
 - A train that's too close to several others is named with the one just ahead of it.
+- A train with no free track is told when enough of the trains that are there will be clear to free
+  one. It isn't told of it if it's too close behind a train that doesn't stop there, the station has
+  no passing track, and keeping the headway would mend both.
 - Conflicts at the same place, in the same direction and second, share a circle and count as one. The
   circle has the colour of the most serious.
 - Conflicts are numbered from the end of the day's longest break in service, the same way in the chart

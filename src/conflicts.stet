@@ -8,8 +8,9 @@ pub type End = leaving | arriving
 // A train that's too close to several is flagged once, with the one that's just ahead of it.
 pub type Conflict = too_close(end: End, behind: Leg, ahead: Leg) | overtake(fast: Leg, slow: Leg)
 
-// A train that finds every track of a station taken. `holder` has the one that's free first.
-pub data NoTrack { stay: Stay, holder: Stay }
+// A train that finds every track of a station taken. Of the trains that are there, `holder` is the
+// one whose leaving frees a track. `overtaken` is one that it passes with no passing track.
+pub data NoTrack { stay: Stay, holder: Stay, overtaken: Stay? }
 
 pub data Conflicts { between_stations: List<Conflict>, at_stations: List<NoTrack> }
 
@@ -202,13 +203,38 @@ fn at_stations(stays: [Stay], stations: [Station], clearance: Margin) -> List<No
     )
     prove holders.size
       == stays.count(other => safety.is_in_the_way(other, stay, stay.arrives, clearance))
-    if holders.size > stations[stay.place.station].passing_tracks {
-      holder = holders.min_by(other => time_to_clear(other, stay.arrives, clearance)) else never
-      found.push(NoTrack { stay, holder })
+    passing_tracks = stations[stay.place.station].passing_tracks
+    if holders.size > passing_tracks {
+      found.push(no_track_for(stay, holders, passing_tracks, clearance))
     }
   }
 
   found
+}
+
+// There may be more holders than tracks, and then the first to leave doesn't free one.
+fn no_track_for(
+  stay: Stay,
+  take holders: List<Stay>,
+  passing_tracks: Size,
+  clearance: Margin,
+) -> NoTrack {
+  require holders.size > passing_tracks
+
+  overtaken: Stay? = if passing_tracks == 0 {
+    holders.first_where(other => passes(stay, other))
+  } else {
+    none
+  }
+
+  holders.sort_by_int(other => time_to_clear(other, stay.arrives, clearance))
+  NoTrack { stay, holder: holders[holders.size - 1 - passing_tracks], overtaken }
+}
+
+// Whether the train would be gone before one that was there first.
+fn passes(stay: Stay, other: Stay) -> Bool {
+  lag = clock.elapsed(other.arrives, stay.arrives)
+  lag > 0 and lag + stay.standing_time() < other.standing_time()
 }
 
 // Returns how much longer the train keeps its track, which is 0 or less if it has none at `time`.

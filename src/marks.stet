@@ -59,18 +59,15 @@ fn spot_of(conflict: NoTrack) -> Spot {
   Spot { place: conflict.stay.place, metres_on: 0, time: conflict.stay.arrives }
 }
 
-// Whether the train would be gone before the one that was there first.
-fn is_overtaking(conflict: NoTrack) -> Bool {
-  lag = clock.elapsed(conflict.holder.arrives, conflict.stay.arrives)
-  lag > 0 and lag + conflict.stay.standing_time() < conflict.holder.standing_time()
-}
-
-// Following a train too closely through a station also leaves no track, which isn't news.
+// Following a train too closely through a station also leaves no track. That isn't news, as long as
+// keeping the headway would mend both.
 fn is_explained_by(conflict: NoTrack, verbs: Map<Closeness, Text>, timetable: Timetable) -> Bool {
-  NoTrack { stay, holder } = conflict
+  NoTrack { stay, holder, overtaken } = conflict
   gap = clock.elapsed(holder.arrives, stay.arrives)
   timetable.stations[stay.place.station].passing_tracks == 0
+    and overtaken is none
     and holder.standing_time() == 0
+    and timetable.clearance <= timetable.headway
     and verbs.has(Closeness {
       spot: spot_of(conflict),
       behind: stay.train,
@@ -120,18 +117,18 @@ fn share_of(whole: Int, part: Int, parts: Int) -> Int {
 }
 
 fn Marks.add_no_track(edit self, timetable: Timetable, conflict: NoTrack) {
-  NoTrack { stay, holder } = conflict
+  NoTrack { stay, holder, overtaken } = conflict
   coming = timetable.trains[stay.train].number
-  holding = timetable.trains[holder.train].number
-  if timetable.stations[stay.place.station].passing_tracks == 0 and is_overtaking(conflict) {
+  if overtaken is some(standing) {
     return @add(
       timetable,
       spot_of(conflict),
       :overtake,
-      "{coming} overtakes {holding} with no passing track",
+      "{coming} overtakes {timetable.trains[standing.train].number} with no passing track",
     )
   }
 
+  holding = timetable.trains[holder.train].number
   free_at = clock.time_text(clock.after(holder.leaves, timetable.clearance))
   @add(
     timetable,

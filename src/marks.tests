@@ -38,6 +38,44 @@ test "a train with no track is told when there'll be one" {
     == ["06:08:00 no_track at Cedar: B finds no free track until A is clear at 06:09:00"]
 }
 
+test "an overtake at a station is called one, even just behind another train" {
+  expect marks_among("""
+    train A; 05:45 Birch; 06:00 06:20 Cedar; 06:35 Dale
+    train B; 05:55 Birch; 06:15 Dale
+    train C; 05:56 Birch; 06:16 Dale
+    """)
+    .has(
+      "06:06:00 overtake at Cedar: C passes 1m behind B, 2m short of the headway; C overtakes A with no passing track"
+    )
+}
+
+test "a track isn't free until enough of the trains that are there have left" {
+  expect marks_among("""
+    train A; 06:00 06:20 Cedar; 06:30 Dale
+    train B; 06:05 06:06 Cedar; 06:16 Dale
+    train C; 06:08 06:30 Cedar; 06:40 Dale
+    """)
+      .last()
+    == "06:08:00 no_track at Cedar: C finds no free track until A is clear at 06:23:00"
+  expect marks_among("""
+    train A; 06:00 06:20 Birch; 06:30 Cedar
+    train B; 06:01 06:15 Birch; 06:25 Cedar
+    train C; 06:02 06:10 Birch; 06:20 Cedar
+    train D; 06:03 06:30 Birch; 06:40 Cedar
+    """)
+      .last()
+    == "06:03:00 no_track at Birch: D finds no free track until B is clear at 06:18:00"
+}
+
+test "a close train is told that it has no track, if keeping the headway wouldn't give it one" {
+  expect marks_among(
+    "clearance 10m; train A; 06:00 Cedar; 06:10 Dale; train B; 06:02 Cedar; 06:20 Dale"
+  )
+    == [
+      "06:02:00 no_track at Cedar: B leaves 2m behind A, 1m short of the headway; B finds no free track until A is clear at 06:10:00",
+    ]
+}
+
 test "marks are in order from the start of the day's service" {
   trains = "train A; 23:50 Ash; 00:00 Birch; train B; 23:52 Ash; 00:02 Birch"
   expect marks_among(trains, 23 * clock.hour).map(mark => mark.first_bytes(5)) == ["23:52", "00:02"]
