@@ -1,13 +1,22 @@
 // Reads the text of a timetable. README.md describes the format.
 import unicode
 import ./clock { Time }
-import ./timetable { Call, Direction, Kilometres, Margin, Station, Timetable, Train }
+import ./timetable {
+  Call, Direction, Kilometres, Margin, Station, Timetable, Train, are_in_order, are_on_line,
+  goes_forward, is_run, keep_to_line, leads_to,
+}
 
 // `line` is none if something is missing from the timetable as a whole.
 pub data Mistake { line: Int?, message: Text }
 
 // A train whose calls are still being read.
 type Draft { line: Int, is_extra: Bool, number: Text, class: Text, calls: List<Call> = [] }
+  claim is_run(@calls, direction_so_far(@calls))
+
+// A train that has only one call so far may yet go either way.
+spec fn direction_so_far(calls: [Call]) -> Direction {
+  if calls.size >= 2 { direction_between(calls[0], calls[1]) } else { :down }
+}
 
 type Reader {
   line: Int = 0,
@@ -20,6 +29,8 @@ type Reader {
   extra: Train? = none,
   draft: Draft? = none,
 }
+  claim are_in_order(@stations) and keep_to_line(@trains, @extra, @stations.size)
+  claim if @draft is some(draft) { are_on_line(draft.calls, @stations.size) }
 
 pub fn parse(text: Str) -> Timetable {
   var reader = Reader {}
@@ -35,14 +46,14 @@ pub fn parse(text: Str) -> Timetable {
     fail Mistake { line: none, message: "a line needs at least two stations" }
   }
 
-  Timetable {
+  Timetable(
     title: reader.title else "Train graph",
     headway,
     clearance: reader.clearance else headway,
     stations: reader.stations,
     trains: reader.trains,
     extra: reader.extra,
-  }
+  )
 }
 
 // A # starts a comment at the start of a line or when it stands alone, so "Yard #2" is a name.
@@ -129,7 +140,7 @@ fn Reader.finish_train(edit self) {
     fail Mistake { line, message: "train {number} needs at least two stations" }
   }
 
-  train = Train { number, class, direction: direction_between(calls[0], calls[1]), calls }
+  train = Train(number, class, direction_between(calls[0], calls[1]), calls)
   if is_extra { @extra = train } else { @trains.push(train) }
 }
 
@@ -152,6 +163,10 @@ fn Reader.read_call(edit self, words: [Str]) {
 }
 
 fn Reader.parse_call(self, words: [Str]) -> Call {
+  claim if succeeds {
+    result.station < @stations.size and goes_forward(result.arrives, result.leaves)
+  }
+
   time_count = if words.size > 1 and words[1][0].is_digit() and words[1].has(':') { 2 } else { 1 }
   arrives = @parse_time(words[0])
   leaves = @parse_time(words[time_count - 1])
@@ -168,8 +183,9 @@ fn Reader.parse_time(self, word: Str) -> Time {
   clock.parse_time(word) else fail @mistake("`{word}` isn't a time from 00:00 to 23:59:59")
 }
 
-// Times have no dates, so a step of half a day or more can't be told from a step backward.
 fn Reader.check_order(self, first: Time, second: Time) {
+  claim succeeds == goes_forward(first, second)
+
   if clock.elapsed(first, second) >= clock.day / 2 {
     fail @mistake(
       "{clock.time_text(second)} is before {clock.time_text(first)}, or 12 hours or more after it"
@@ -180,6 +196,15 @@ fn Reader.check_order(self, first: Time, second: Time) {
 // Returns the stations that a train passes between two calls. It runs at a steady speed, and each
 // time is rounded to the nearest second.
 fn Reader.calls_between(self, from: Call, to: Call) -> List<Call> {
+  proved require from.station < @stations.size and to.station < @stations.size
+  spec direction = direction_between(from, to)
+  claim if succeeds {
+    is_run(result, direction)
+      and are_on_line(result, @stations.size)
+      and leads_to(from, result.first() else to, direction)
+      and leads_to(result.last() else from, to, direction)
+  }
+
   if from.station == to.station {
     fail @mistake("the train is already at {@stations[to.station].name}")
   }
@@ -189,10 +214,18 @@ fn Reader.calls_between(self, from: Call, to: Call) -> List<Call> {
   whole_way = @metres_between(from.station, to.station)
   var passed = List<Call>(), station = from.station, seconds_so_far = 0
   loop {
+    spec latest = passed.last() else from
+
+    invariant min(from.station, to.station) <= station <= max(from.station, to.station)
+    invariant station != to.station and latest.station == station
+    invariant 0 <= seconds_so_far <= seconds
+      and latest.leaves == clock.after(from.leaves, seconds_so_far)
+    invariant is_run(passed, direction) and are_on_line(passed, @stations.size)
+    invariant if passed.first() is some(first) { leads_to(from, first, direction) }
+
     station += direction_between(from, to).step
-    reached = seconds.mul_div(@metres_between(from.station, station), whole_way, :half_up)
-      else panic("stations are in order of distance")
-    if reached == seconds_so_far {
+    reached = seconds_to_cover(@metres_between(from.station, station), whole_way, seconds)
+    if reached <= seconds_so_far {
       fail @mistake("the train would reach {@stations[station].name} in no time at all")
     }
 
@@ -201,6 +234,14 @@ fn Reader.calls_between(self, from: Call, to: Call) -> List<Call> {
     passed.push(Call { station, arrives: time, leaves: time })
     seconds_so_far = reached
   }
+}
+
+// Returns how long a train takes for `metres`, if it takes `seconds` for the whole way.
+fn seconds_to_cover(metres: Int, whole_way: Int, seconds: Int) -> Int {
+  require 0 < metres <= whole_way and seconds >= 0
+  claim 0 <= result <= seconds and if metres == whole_way { result == seconds }
+
+  seconds.mul_div(metres, whole_way, :half_up) else never
 }
 
 fn Reader.metres_between(self, first: Size, second: Size) -> Int {

@@ -23,17 +23,77 @@ pub table Direction | step: Int {
 // A train that doesn't stop at the station arrives and leaves in the same second.
 pub data Call { station: Size, arrives: Time, leaves: Time }
 
-// `calls` has every station on the train's run, in order, including those that it passes.
-pub data Train { number: Text, class: Text, direction: Direction, calls: List<Call> }
-  where calls.size >= 2
+// Times have no dates, so a step of half a day or more can't be told from a step backward.
+pub spec fn goes_forward(from: Time, to: Time) -> Bool { clock.elapsed(from, to) < clock.day / 2 }
 
-pub data Timetable {
-  title: Text,
+// Whether `to` is at the very next station, and at least a second later.
+pub spec fn leads_to(from: Call, to: Call, direction: Direction) -> Bool {
+  to.station == from.station + direction.step
+    and to.arrives != from.leaves
+    and goes_forward(from.leaves, to.arrives)
+}
+
+pub spec fn is_run(calls: [Call], direction: Direction) -> Bool {
+  (every call in calls { goes_forward(call.arrives, call.leaves) })
+    and every at in 1..calls.size { leads_to(calls[at - 1], calls[at], direction) }
+}
+
+pub spec fn are_on_line(calls: [Call], station_count: Int) -> Bool {
+  every call in calls { call.station < station_count }
+}
+
+pub spec fn are_in_order(stations: [Station]) -> Bool {
+  every far in 0..stations.size {
+    every near in 0..far { stations[near].metres < stations[far].metres }
+  }
+}
+
+pub type Train {
+  pub readonly number: Text,
+  pub readonly class: Text,
+  pub readonly direction: Direction,
+  pub readonly calls: List<Call>,
+} where calls.size >= 2
+  // A train has a call at every station on its run, in order, including those that it passes. So
+  // each leg is one stretch of track, and no train can get by another unseen.
+  claim is_run(@calls, @direction)
+
+pub fn Train.new(number: Str, class: Str, direction: Direction, take calls: List<Call>) -> Train {
+  require calls.size >= 2
+  proved require is_run(calls, direction)
+
+  Train { number, class, direction, calls }
+}
+
+pub type Timetable {
+  pub readonly title: Text,
+  pub readonly headway: Margin,
+  // How long a station's track stays taken after a train has left it.
+  pub readonly clearance: Margin,
+  pub readonly stations: List<Station>,
+  pub readonly trains: List<Train>,
+  pub readonly extra: Train?,
+}
+  claim @stations.size >= 2 and are_in_order(@stations)
+  claim keep_to_line(@trains, @extra, @stations.size)
+
+pub spec fn keep_to_line(trains: [Train], extra: Train?, station_count: Int) -> Bool {
+  (every train in trains { are_on_line(train.calls, station_count) })
+    and if extra is some(train) { are_on_line(train.calls, station_count) }
+}
+
+pub fn Timetable.new(
+  title: Str,
   headway: Margin,
-  clearance: Margin,  // How long a station's track stays taken after a train has left it.
-  stations: List<Station>,
-  trains: List<Train>,
-  extra: Train?,
+  clearance: Margin,
+  take stations: List<Station>,
+  take trains: List<Train>,
+  take extra: Train?,
+) -> Timetable {
+  proved require stations.size >= 2 and are_in_order(stations)
+  proved require keep_to_line(trains, extra, stations.size)
+
+  Timetable { title, headway, clearance, stations, trains, extra }
 }
 
 // One direction's side of a station.
