@@ -193,8 +193,24 @@ fn Reader.check_order(self, first: Time, second: Time) {
   }
 }
 
-// Returns the stations that a train passes between two calls. It runs at a steady speed, and each
-// time is rounded to the nearest second.
+// Whether the train doesn't stop, and is within half a second of where a steady speed puts it.
+spec fn is_on_time(call: Call, from: Call, to: Call, stations: [Station]) -> Bool {
+  start = stations.get(from.station) else return false
+  here = stations.get(call.station) else return false
+  end = stations.get(to.station) else return false
+  call.arrives == call.leaves
+    and is_nearest(
+      clock.elapsed(from.leaves, call.arrives),
+      clock.elapsed(from.leaves, to.arrives) * (here.metres - start.metres).abs(),
+      (end.metres - start.metres).abs(),
+    )
+}
+
+spec fn is_nearest(whole_number: Int, numerator: Int, denominator: Int) -> Bool {
+  -denominator < 2 * (whole_number * denominator - numerator) <= denominator
+}
+
+// Returns the stations that a train passes between two calls.
 fn Reader.calls_between(self, from: Call, to: Call) -> List<Call> {
   proved require from.station < @stations.size and to.station < @stations.size
   spec direction = direction_between(from, to)
@@ -203,6 +219,10 @@ fn Reader.calls_between(self, from: Call, to: Call) -> List<Call> {
       and are_on_line(result, @stations.size)
       and leads_to(from, result.first() else to, direction)
       and leads_to(result.last() else from, to, direction)
+  }
+
+  claim if succeeds {
+    every call in result { is_on_time(call, from, to, @stations) }
   }
 
   if from.station == to.station {
@@ -221,6 +241,7 @@ fn Reader.calls_between(self, from: Call, to: Call) -> List<Call> {
     invariant 0 <= seconds_so_far <= seconds
       and latest.leaves == clock.after(from.leaves, seconds_so_far)
     invariant is_run(passed, direction) and are_on_line(passed, @stations.size)
+    invariant every call in passed { is_on_time(call, from, to, @stations) }
     invariant if passed.first() is some(first) { leads_to(from, first, direction) }
 
     station += direction_between(from, to).step
@@ -240,6 +261,7 @@ fn Reader.calls_between(self, from: Call, to: Call) -> List<Call> {
 fn seconds_to_cover(metres: Int, whole_way: Int, seconds: Int) -> Int {
   require 0 < metres <= whole_way and seconds >= 0
   claim 0 <= result <= seconds and if metres == whole_way { result == seconds }
+  claim is_nearest(result, seconds * metres, whole_way)
 
   seconds.mul_div(metres, whole_way, :half_up) else never
 }

@@ -45,6 +45,25 @@ test "a station that's left out is passed at a steady speed, to the nearest seco
   expect calls_text(extra) == "2 23:50:00 23:50:00, 1 00:05:01 00:05:01, 0 00:10:01 00:10:01"
 }
 
+test "a passing time that falls on half a second is rounded up, in either direction" {
+  expect calls_text(parse(line + "train 1\n23:59:59 Ash\n00:00:01 Cedar").trains[0])
+    == "0 23:59:59 23:59:59, 1 00:00:00 00:00:00, 2 00:00:01 00:00:01"
+  expect calls_text(parse(line + "train 1\n06:00 Cedar\n06:00:06 Ash").trains[0])
+    == "2 06:00:00 06:00:00, 1 06:00:05 06:00:05, 0 06:00:06 06:00:06"
+}
+
+test "a stop or a run can last until just under 12 hours" {
+  start = line + "train 1\n06:00 Ash\n"
+  expect refusal(start + each("17:59:59 Cedar", "06:10 18:09:59 Cedar")) == "accepted"
+  expect refusal(start + each("18:00 Cedar", "06:10 18:10 Cedar"))
+    .ends_with("12 hours or more after it")
+}
+
+test "a train needs a second for the last stretch too" {
+  expect refusal(line + "train 1\n06:00 Cedar\n06:00:02 Ash")
+    == "7: the train would reach Ash in no time at all"
+}
+
 test "a file from Windows is read" {
   expect parse("\u{feff}" + line.replace("\n", "\r\n")) == parse(line)
 }

@@ -1,7 +1,7 @@
 // What it means for trains to be safe, for the claims in other modules. These definitions lay the
 // days end to end, and so share none of the program's arithmetic on a clock that goes round.
 import ./clock { day }
-import ./timetable { Leg, Place, Station, Stay, Traffic }
+import ./timetable { Leg, Place, Station, Stay, Timetable, Traffic, Train }
 
 // The second at which something ends, counted from the midnight before it starts.
 pub spec fn end_of(starts: Int, ends: Int) -> Int {
@@ -15,6 +15,31 @@ pub spec fn is_within(earlier: Int, later: Int, headway: Int) -> Bool {
 
 pub spec fn share_a_track(first: Leg, second: Leg) -> Bool {
   first.from == second.from and first.train != second.train
+}
+
+// Returns the nearer and the further end of a train's leg, in metres along the line.
+spec fn stretch_of(train: Train, leg: Int, stations: [Station]) -> (Int, Int) {
+  from = stations.get(train.calls.get(leg)?.station else 0)?.metres else 0
+  to = stations.get(train.calls.get(leg + 1)?.station else 0)?.metres else 0
+  (min(from, to), max(from, to))
+}
+
+// `share_a_track` only asks where two legs start. That's enough: it's true exactly if two trains
+// run the same way over any of the same ground.
+pub proof fn tracks_are_shared_ground(timetable: Timetable, one: Size, other: Size) {
+  require one < timetable.trains.size and other < timetable.trains.size and one != other
+
+  spec first = timetable.trains[one]
+  spec second = timetable.trains[other]
+
+  claim every at, leg in first.legs(one) {
+    every other_at, other_leg in second.legs(other) {
+      spec here = stretch_of(first, at, timetable.stations)
+      spec there = stretch_of(second, other_at, timetable.stations)
+      share_a_track(leg, other_leg)
+        == (first.direction == second.direction and max(here.0, there.0) < min(here.1, there.1))
+    }
+  }
 }
 
 // How long after `first` does `second` leave and arrive, if it runs `delay` seconds later?

@@ -138,6 +138,10 @@ pub fn Train.legs(self, train: Size) -> List<Leg> {
       and leg.arrives == @calls[at + 1].arrives
   }
 
+  claim every at, leg in result {
+    leg.to().station == @calls[at + 1].station and 1 <= leg.running_time() < clock.day / 2
+  }
+
   List.filled_by(@calls.size - 1, at => Leg {
     train,
     from: Place { station: @calls[at].station, direction: @direction },
