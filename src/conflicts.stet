@@ -39,6 +39,12 @@ spec fn is_overtake(fast: Leg, slow: Leg) -> Bool {
   safety.share_a_track(fast, slow) and safety.gets_ahead(fast, slow)
 }
 
+spec fn is_just_ahead(end: End, behind: Leg, ahead: Leg, legs: [Leg]) -> Bool {
+  every other in legs {
+    if safety.share_a_track(behind, other) { end.gap(behind, ahead) <= end.gap(behind, other) }
+  }
+}
+
 spec fn flags_as_too_close(found: [Conflict], end: End, leg: Leg) -> Bool {
   any conflict in found {
     conflict is :too_close(where_at, behind, _) and where_at == end and behind == leg
@@ -61,14 +67,33 @@ spec fn flags_fully(found: [Conflict], leg: Leg, legs: [Leg], headway: Int) -> B
 
 spec fn is_real(conflict: Conflict, legs: [Leg], headway: Int) -> Bool {
   match conflict {
-    :too_close(end, behind, ahead) =>
-      legs.has(behind) and legs.has(ahead) and is_too_close(end, behind, ahead, headway)
+    :too_close(end, behind, ahead) => legs.has(behind)
+      and legs.has(ahead)
+      and is_too_close(end, behind, ahead, headway)
+      and is_just_ahead(end, behind, ahead, legs)
     :overtake(fast, slow) => legs.has(fast) and legs.has(slow) and is_overtake(fast, slow)
   }
 }
 
 spec fn flags_stay(found: [NoTrack], stay: Stay) -> Bool {
   any each in found { each.stay == stay }
+}
+
+// Whether it names a train that's in the way, and one that's overtaken if any is.
+spec fn names_others(
+  conflict: NoTrack,
+  stays: [Stay],
+  stations: [Station],
+  clearance: Int,
+) -> Bool {
+  NoTrack { stay, holder, overtaken } = conflict
+  stays.has(holder)
+    and safety.is_in_the_way(holder, stay, stay.arrives, clearance)
+    and if overtaken is some(standing) {
+      stays.has(standing) and safety.passes_through(stay, standing, stations)
+    } else {
+      every other in stays { not safety.passes_through(stay, other, stations) }
+    }
 }
 
 pub fn find(timetable: Timetable) -> Conflicts {
@@ -86,7 +111,9 @@ pub fn find(timetable: Timetable) -> Conflicts {
       == safety.finds_no_track(stay, stays, timetable.stations, timetable.clearance)
   }
 
-  claim every each in result.at_stations { stays.has(each.stay) }
+  claim every each in result.at_stations {
+    stays.has(each.stay) and names_others(each, stays, timetable.stations, timetable.clearance)
+  }
 
   // If nothing is flagged, two trains on one track never come within a headway, on any two days.
   claim if result.is_empty() {
@@ -158,7 +185,12 @@ fn on_track(leg: Leg, track: [Leg], headway: Margin) -> List<Conflict> {
 // Returns the train that's just ahead of this one, if it's less than a headway ahead.
 fn too_close_ahead(leg: Leg, track: [Leg], end: End, headway: Margin) -> Leg? {
   proved require every other in track { other.from == leg.from }
-  claim if result is some(ahead) { track.has(ahead) and is_too_close(end, leg, ahead, headway) }
+  claim if result is some(ahead) {
+    track.has(ahead)
+      and is_too_close(end, leg, ahead, headway)
+      and is_just_ahead(end, leg, ahead, track)
+  }
+
   claim if result is none {
     every other in track { not is_too_close(end, leg, other, headway) }
   }
@@ -186,6 +218,7 @@ fn at_stations(stays: [Stay], stations: [Station], clearance: Margin) -> List<No
     stays.has(each.stay) and safety.finds_no_track(each.stay, stays, stations, clearance)
   }
 
+  claim every each in result { names_others(each, stays, stations, clearance) }
   claim every stay in stays {
     if safety.finds_no_track(stay, stays, stations, clearance) { flags_stay(result, stay) }
   }
@@ -197,6 +230,8 @@ fn at_stations(stays: [Stay], stations: [Station], clearance: Margin) -> List<No
     invariant every each in found {
       stays.has(each.stay) and safety.finds_no_track(each.stay, stays, stations, clearance)
     }
+
+    invariant every each in found { names_others(each, stays, stations, clearance) }
 
     holders = places[stay.place].filter(
       other => other.train != stay.train and time_to_clear(other, stay.arrives, clearance) > 0
@@ -220,6 +255,21 @@ fn no_track_for(
   clearance: Margin,
 ) -> NoTrack {
   require holders.size > passing_tracks
+  claim result.stay == stay and (old holders).has(result.holder)
+  claim if result.overtaken is some(standing) {
+    passing_tracks == 0 and (old holders).has(standing) and passes(stay, standing)
+  } else {
+    passing_tracks > 0 or every other in old holders { not passes(stay, other) }
+  }
+
+  // Every track is taken until the holder is clear, and then one isn't.
+  claim {
+    spec wait = time_to_clear(result.holder, stay.arrives, clearance)
+    (old holders).count(other => time_to_clear(other, stay.arrives, clearance) >= wait)
+        > passing_tracks
+      and (old holders).count(other => time_to_clear(other, stay.arrives, clearance) > wait)
+        <= passing_tracks
+  }
 
   overtaken: Stay? = if passing_tracks == 0 {
     holders.first_where(other => passes(stay, other))

@@ -79,6 +79,17 @@ pub spec fn finds_no_track(stay: Stay, stays: [Stay], stations: [Station], clear
       > station.passing_tracks
 }
 
+// Whether the train comes after the other and goes before it, where there's no passing track.
+pub spec fn passes_through(stay: Stay, other: Stay, stations: [Station]) -> Bool {
+  arrives = end_of(other.arrives, stay.arrives)
+  leaves = arrives + end_of(stay.arrives, stay.leaves) - stay.arrives
+  other.place == stay.place
+    and other.train != stay.train
+    and stations.get(stay.place.station)?.passing_tracks == 0
+    and other.arrives < arrives
+    and leaves < end_of(other.arrives, other.leaves)
+}
+
 // Whether the leg, run `delay` seconds later, keeps apart from the other one on every day.
 pub spec fn clears(leg: Leg, delay: Int, other: Leg, headway: Int) -> Bool {
   every days: Int { keep_apart(other, leg, delay + days * day, headway) }
