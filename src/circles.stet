@@ -27,7 +27,7 @@ pub table name_of(kind: Kind) -> Str {
 pub fn in_frame(marks: [Mark], frame: Frame) -> List<Circle> {
   var circles = List<Circle>()
   for at, mark in marks {
-    for seconds in frame.showings(mark.time, 0) {
+    for seconds in frame.showings(mark.spot.time, 0) {
       circles.push(Circle {
         number: at + 1,
         mark,
@@ -54,7 +54,7 @@ pub fn Circle.draw(self) -> Html {
 }
 
 fn Circle.words(self) -> Text {
-  "{@number}. {clock.time_text(@mark.time)}, {@mark.location}: {@mark.reasons.join("; ")}"
+  "{@number}. {clock.time_text(@mark.spot.time)}, {@mark.location}: {@mark.words()}"
 }
 
 // Returns the lines of the list. It says how many it leaves out, so that a chart of part of the day

@@ -4,7 +4,7 @@ import ./samples
 fn marks_among(trains: Str, day_starts: Time = 0) -> List<Text> {
   timetable = samples.with_trains(trains)
   for_conflicts(timetable, conflicts.find(timetable), day_starts).map(mark => {
-    "{clock.time_text(mark.time)} {mark.kind.name} at {mark.location}: {mark.reasons.join("; ")}"
+    "{clock.time_text(mark.spot.time)} {mark.kind.name} at {mark.location}: {mark.words()}"
   })
 }
 
@@ -102,7 +102,9 @@ test "every conflict has a mark that names its train" (
       }
       :overtake(fast, slow) => {
         expect marks.any(
-          mark => mark.reasons.has("T{fast.train} overtakes T{slow.train} on the same track")
+          mark => mark.reasons.any(
+            reason => reason.words == "T{fast.train} overtakes T{slow.train} on the same track"
+          )
         )
       }
     }
@@ -116,7 +118,7 @@ test "every conflict has a mark that names its train" (
 fn is_marked(marks: [Mark], station: Int, time: Time, train: Int) -> Bool {
   marks.any(mark => {
     mark.location == "S{station}"
-      and mark.time == time
-      and mark.reasons.any(reason => reason.contains("T{train}"))
+      and mark.spot.time == time
+      and mark.reasons.any(reason => reason.words.contains("T{train}"))
   })
 }

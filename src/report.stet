@@ -11,8 +11,8 @@ pub fn text(timetable: Timetable, findings: Findings) -> Text {
   if not findings.marks.is_empty() {
     var rows = List<List<Text>>()
     for at, mark in findings.marks {
-      rows.push(["{at + 1}", clock.time_text(mark.time), mark.location, mark.reasons[0]])
-      for reason in mark.reasons[1..] { rows.push(["", "", "", reason]) }
+      rows.push(["{at + 1}", clock.time_text(mark.spot.time), mark.location, mark.reasons[0].words])
+      for reason in mark.reasons[1..] { rows.push(["", "", "", reason.words]) }
     }
 
     report += "\n" + unicode.format_table(rows, [:right])
