@@ -75,6 +75,12 @@ spec fn is_real(conflict: Conflict, legs: [Leg], headway: Int) -> Bool {
   }
 }
 
+pub spec fn overtakes_are_real(found: [Conflict]) -> Bool {
+  every conflict in found {
+    if conflict is :overtake(fast, slow) { safety.gets_ahead(fast, slow) }
+  }
+}
+
 spec fn flags_stay(found: [NoTrack], stay: Stay) -> Bool {
   any each in found { each.stay == stay }
 }

@@ -1,6 +1,8 @@
 // Puts conflicts into a planner's words, with one mark for each spot on the chart that has any.
 import ./clock { Time }
 import ./conflicts { Conflict, Conflicts, End, NoTrack }
+import ./meaning { account_for, is_true_to_reasons, tells_of, tells_of_no_track, tells_of_stay }
+import ./safety
 import ./timetable { Leg, Place, Station, Timetable, kilometres_text }
 
 // These are in order of how serious they are.
@@ -22,17 +24,38 @@ pub fn Mark.words(self) -> Text { @reasons.map(reason => reason.words).join("; "
 
 // Returns the marks in order of time, counting from `day_starts`.
 pub fn for_conflicts(timetable: Timetable, found: Conflicts, day_starts: Time) -> List<Mark> {
-  var marks = List<Mark>()
-  for spot, reasons in take reasons_for(timetable, found).group_by(reason => reason.spot) {
-    marks.push(mark_at(spot, reasons, timetable.stations))
+  proved require conflicts.overtakes_are_real(found.between_stations)
+  claim account_for(result, found, timetable)
+  claim result.is_empty() == found.is_empty()
+
+  var marks = by_spot(reasons_for(timetable, found), timetable.stations)
+  marks.sort_by(mark => (clock.elapsed(day_starts, mark.spot.time), mark.metres))
+  marks
+}
+
+fn by_spot(reasons: [Reason], stations: [Station]) -> List<Mark> {
+  claim every reason in reasons {
+    any mark in result { mark.reasons.has(reason) }
   }
 
-  marks.sort_by(mark => (clock.elapsed(day_starts, mark.spot.time), mark.metres))
+  claim every mark in result {
+    is_true_to_reasons(mark, stations) and every reason in mark.reasons { reasons.has(reason) }
+  }
+
+  var marks = List<Mark>()
+  for spot, here in take reasons.group_by(reason => reason.spot) {
+    marks.push(mark_at(spot, here, stations))
+  }
+
   marks
 }
 
 fn mark_at(spot: Spot, take reasons: List<Reason>, stations: [Station]) -> Mark {
   require reasons.size > 0
+  proved require every reason in reasons { reason.spot == spot }
+  claim result.spot == spot
+    and result.reasons == old reasons
+    and is_true_to_reasons(result, stations)
 
   station = stations[spot.place.station]
   step = spot.place.direction.step
@@ -48,14 +71,50 @@ fn mark_at(spot: Spot, take reasons: List<Reason>, stations: [Station]) -> Mark 
 }
 
 fn reasons_for(timetable: Timetable, found: Conflicts) -> List<Reason> {
+  proved require conflicts.overtakes_are_real(found.between_stations)
+  claim every conflict in found.between_stations {
+    any reason in result { tells_of(reason, conflict, timetable.stations) }
+  }
+
+  claim every conflict in found.at_stations {
+    any reason in result { tells_of_stay(reason, conflict, timetable) }
+  }
+
+  claim every reason in result { meaning.is_among(reason, found, timetable.stations) }
+
   verbs = closeness_verbs(found.between_stations)
   closeness_reasons(timetable, verbs)
     + overtake_reasons(timetable, found.between_stations)
     + no_track_reasons(timetable, found.at_stations, verbs)
 }
 
+spec fn stands_for(closeness: Closeness, conflict: Conflict) -> Bool {
+  conflict is :too_close(end, behind, ahead)
+    and meaning.is_at_end(closeness.spot, end, behind)
+    and closeness.behind == behind.train
+    and closeness.ahead == ahead.train
+    and closeness.gap == end.gap(behind, ahead)
+}
+
+spec fn says(reason: Reason, closeness: Closeness) -> Bool {
+  reason.kind == :too_close
+    and reason.spot == closeness.spot
+    and reason.train == closeness.behind
+    and reason.other == closeness.ahead
+}
+
 // If neither train stops, one is too close as it arrives and as it leaves, which is said once.
 fn closeness_verbs(found: [Conflict]) -> Map<Closeness, Text> {
+  claim every conflict in found {
+    if conflict is :too_close(_, _, _) {
+      any closeness, _ in result { stands_for(closeness, conflict) }
+    }
+  }
+
+  claim every closeness, _ in result {
+    any conflict in found { stands_for(closeness, conflict) }
+  }
+
   var verbs = Map<Closeness, Text>()
   for conflict in found {
     :too_close(end, behind, ahead) = conflict else continue
@@ -82,6 +141,16 @@ fn is_said(closeness: Closeness, verbs: Map<Closeness, Text>) -> Bool {
 }
 
 fn closeness_reasons(timetable: Timetable, verbs: Map<Closeness, Text>) -> List<Reason> {
+  claim every closeness, _ in verbs {
+    if is_said(closeness, verbs) {
+      any reason in result { says(reason, closeness) }
+    }
+  }
+
+  claim every reason in result {
+    any closeness, _ in verbs { says(reason, closeness) }
+  }
+
   var reasons = List<Reason>()
   for closeness, verb in verbs {
     if is_said(closeness, verbs) { reasons.push(closeness_reason(timetable, closeness, verb)) }
@@ -91,6 +160,8 @@ fn closeness_reasons(timetable: Timetable, verbs: Map<Closeness, Text>) -> List<
 }
 
 fn closeness_reason(timetable: Timetable, closeness: Closeness, verb: Str) -> Reason {
+  claim says(result, closeness)
+
   Closeness { spot, behind, ahead, gap } = closeness
   when = if gap == 0 { "in the same second as" } else { "{clock.length_text(gap)} behind" }
   short = clock.length_text(timetable.headway - gap)
@@ -99,6 +170,17 @@ fn closeness_reason(timetable: Timetable, closeness: Closeness, verb: Str) -> Re
 }
 
 fn overtake_reasons(timetable: Timetable, found: [Conflict]) -> List<Reason> {
+  proved require conflicts.overtakes_are_real(found)
+  claim every conflict in found {
+    if conflict is :overtake(_, _) {
+      any reason in result { tells_of(reason, conflict, timetable.stations) }
+    }
+  }
+
+  claim every reason in result {
+    any conflict in found { tells_of(reason, conflict, timetable.stations) }
+  }
+
   var reasons = List<Reason>()
   for conflict in found {
     if conflict is :overtake(fast, slow) { reasons.push(overtake_reason(timetable, fast, slow)) }
@@ -108,6 +190,9 @@ fn overtake_reasons(timetable: Timetable, found: [Conflict]) -> List<Reason> {
 }
 
 fn overtake_reason(timetable: Timetable, fast: Leg, slow: Leg) -> Reason {
+  proved require safety.gets_ahead(fast, slow)
+  claim tells_of(result, :overtake(fast, slow), timetable.stations)
+
   // The lines cross at the share of the leg in which the fast train makes up its lag.
   lag = clock.elapsed(slow.leaves, fast.leaves)
   gains = slow.running_time() - fast.running_time()
@@ -126,6 +211,8 @@ fn overtake_reason(timetable: Timetable, fast: Leg, slow: Leg) -> Reason {
 
 // This rounds up, so that a crossing is never put at the station that the trains have left.
 fn share_of(whole: Int, part: Int, parts: Int) -> Int {
+  claim if parts > 0 { meaning.rounds_up_to(result, whole * part, parts) }
+
   whole.mul_div(part, parts, :ceiling) else panic("an overtaking train gains more than it lags")
 }
 
@@ -134,6 +221,16 @@ fn no_track_reasons(
   found: [NoTrack],
   verbs: Map<Closeness, Text>,
 ) -> List<Reason> {
+  claim every conflict in found {
+    meaning.headway_would_mend(conflict, timetable)
+        and is_said(closeness_to_holder(conflict), verbs)
+      or any reason in result { tells_of_no_track(reason, conflict) }
+  }
+
+  claim every reason in result {
+    any conflict in found { tells_of_no_track(reason, conflict) }
+  }
+
   var reasons = List<Reason>()
   for conflict in found {
     if not is_explained_by(conflict, verbs, timetable) {
@@ -151,19 +248,22 @@ fn spot_of(conflict: NoTrack) -> Spot {
 // Following a train too closely through a station also leaves no track. That isn't news, as long as
 // keeping the headway would mend both.
 fn is_explained_by(conflict: NoTrack, verbs: Map<Closeness, Text>, timetable: Timetable) -> Bool {
-  NoTrack { stay, holder, overtaken } = conflict
-  gap = clock.elapsed(holder.arrives, stay.arrives)
-  timetable.stations[stay.place.station].passing_tracks == 0
-    and overtaken is none
-    and holder.standing_time() == 0
+  timetable.stations[conflict.stay.place.station].passing_tracks == 0
+    and conflict.overtaken is none
+    and conflict.holder.standing_time() == 0
     and timetable.clearance <= timetable.headway
-    and is_said(
-      Closeness { spot: spot_of(conflict), behind: stay.train, ahead: holder.train, gap },
-      verbs,
-    )
+    and is_said(closeness_to_holder(conflict), verbs)
+}
+
+fn closeness_to_holder(conflict: NoTrack) -> Closeness {
+  NoTrack { stay, holder, .. } = conflict
+  gap = clock.elapsed(holder.arrives, stay.arrives)
+  Closeness { spot: spot_of(conflict), behind: stay.train, ahead: holder.train, gap }
 }
 
 fn no_track_reason(timetable: Timetable, conflict: NoTrack) -> Reason {
+  claim tells_of_no_track(result, conflict)
+
   NoTrack { stay, holder, overtaken } = conflict
   spot = spot_of(conflict)
   coming = timetable.trains[stay.train].number
