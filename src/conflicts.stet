@@ -102,6 +102,22 @@ spec fn names_others(
     }
 }
 
+// A conflict shows on the day that both trains leave, or with one of them a day earlier or later.
+proof fn is_unsafe(behind: Leg, ahead: Leg, headway: Margin) {
+  claim if is_overtake(behind, ahead)
+      or is_too_close(:leaving, behind, ahead, headway)
+      or is_too_close(:arriving, behind, ahead, headway) {
+    not safety.clears(behind, 0, ahead, headway)
+  }
+
+  prove if safety.clears(behind, 0, ahead, headway) {
+    safety.keep_apart(ahead, behind, 0 * clock.day, headway)
+      and safety.keep_apart(ahead, behind, 1 * clock.day, headway)
+      and safety.keep_apart(ahead, behind, -1 * clock.day, headway)
+      and safety.keep_apart(ahead, behind, 2 * clock.day, headway)
+  }
+}
+
 pub fn find(timetable: Timetable) -> Conflicts {
   spec legs = timetable.legs()
   spec stays = timetable.stays()
@@ -109,6 +125,12 @@ pub fn find(timetable: Timetable) -> Conflicts {
   // Every conflict is flagged, and nothing else is.
   claim every leg in legs {
     flags_fully(result.between_stations, leg, legs, timetable.headway)
+  }
+
+  claim every fast in legs {
+    every slow in legs {
+      if is_overtake(fast, slow) { result.between_stations.has(:overtake(fast, slow)) }
+    }
   }
 
   claim every conflict in result.between_stations { is_real(conflict, legs, timetable.headway) }
@@ -134,7 +156,11 @@ pub fn find(timetable: Timetable) -> Conflicts {
     }
   }
 
-  // Nor does a train arrive while another stands at a station that has no passing track.
+  // And a timetable that's safe has nothing flagged.
+  claim result.is_empty() == safety.is_safe(timetable.traffic())
+
+  // If nothing is flagged, no train arrives while another stands at a station that has no passing
+  // track.
   claim if result.is_empty() {
     every standing in stays {
       every coming in stays {
@@ -147,10 +173,20 @@ pub fn find(timetable: Timetable) -> Conflicts {
     }
   }
 
-  Conflicts {
+  found = Conflicts {
     between_stations: between_stations(timetable.legs(), timetable.headway),
     at_stations: at_stations(timetable.stays(), timetable.stations, timetable.clearance),
   }
+
+  proof {
+    match found.between_stations.first() {
+      some(:too_close(_, behind, ahead)) | some(:overtake(behind, ahead)) =>
+        is_unsafe(behind, ahead, timetable.headway)
+      none => {}
+    }
+  }
+
+  found
 }
 
 fn between_stations(legs: [Leg], headway: Margin) -> List<Conflict> {

@@ -2,6 +2,8 @@
 import ./clock { Time }
 import ./conflicts
 import ./marks { Mark }
+import ./meaning
+import ./safety
 import ./spans { Span }
 import ./timetable { Timetable, Train }
 import ./windows
@@ -13,6 +15,33 @@ pub data Room { extra: Train, windows: List<Span>, next_fit: Train? }
 pub data Findings { marks: List<Mark>, room: Room? }
 
 pub fn about(timetable: Timetable) -> Findings {
+  spec legs = timetable.legs()
+  spec stays = timetable.stays()
+  claim meaning.account_for(result.marks, conflicts.find(timetable), timetable)
+  claim result.marks.is_empty() == safety.is_safe(timetable.traffic())
+
+  // An impossible overtake is always marked as one, whatever else is wrong there.
+  claim every fast in legs {
+    every slow in legs {
+      if safety.share_a_track(fast, slow) and safety.gets_ahead(fast, slow) {
+        any mark in result.marks {
+          mark.kind == :overtake
+            and meaning.is_at_crossing(mark.spot, fast, slow, timetable.stations)
+        }
+      }
+    }
+  }
+
+  claim every coming in stays {
+    every standing in stays {
+      if safety.passes_through(coming, standing, timetable.stations) {
+        any mark in result.marks {
+          mark.kind == :overtake and meaning.is_at_arrival(mark.spot, coming)
+        }
+      }
+    }
+  }
+
   day_starts = spans.around(timetable.trains.map(train => train.span())).start
   Findings {
     marks: marks.for_conflicts(timetable, conflicts.find(timetable), day_starts),

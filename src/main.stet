@@ -8,6 +8,7 @@ import ./findings
 import ./frame { Scale }
 import ./reader
 import ./report
+import ./safety
 import ./spans { Span }
 import ./timetable { Timetable }
 
@@ -56,6 +57,13 @@ fn load(file: cli.FileOrDash) -> Timetable {
 }
 
 fn check(file: cli.FileOrDash) -> u8 {
+  // Scripts rely on this code, to pass a safe timetable and no other.
+  claim if succeeds {
+    any load(source) returned loaded {
+      source == file and result == if safety.is_safe(loaded.traffic()) { 0 } else { 1 }
+    }
+  }
+
   timetable = load(file)
   found = findings.about(timetable)
   io.with_stdout(add => add(report.text(timetable, found))) catch e {

@@ -90,6 +90,19 @@ pub spec fn passes_through(stay: Stay, other: Stay, stations: [Station]) -> Bool
     and leaves < end_of(other.arrives, other.leaves)
 }
 
+// Whether all trains on a track stay a headway apart, on any two days, and each has a track at each
+// station.
+pub spec fn is_safe(traffic: Traffic) -> Bool {
+  (every first in traffic.legs {
+    every second in traffic.legs {
+      if share_a_track(first, second) { clears(second, 0, first, traffic.headway) }
+    }
+  })
+    and every stay in traffic.stays {
+      not finds_no_track(stay, traffic.stays, traffic.stations, traffic.clearance)
+    }
+}
+
 // Whether the leg, run `delay` seconds later, keeps apart from the other one on every day.
 pub spec fn clears(leg: Leg, delay: Int, other: Leg, headway: Int) -> Bool {
   every days: Int { keep_apart(other, leg, delay + days * day, headway) }
