@@ -1,7 +1,7 @@
 // What it means for trains to be safe, for the claims in other modules. These definitions lay the
 // days end to end, and so share none of the program's arithmetic on a clock that goes round.
 import ./clock { day }
-import ./timetable { Leg, Place, Station, Stay, Timetable, Traffic, Train }
+import ./timetable { Leg, Margin, Place, Station, Stay, Timetable, Traffic, Train }
 
 // The second at which something ends, counted from the midnight before it starts.
 pub spec fn end_of(starts: Int, ends: Int) -> Int {
@@ -133,4 +133,59 @@ pub spec fn legs_fit(legs: [Leg], delay: Int, traffic: Traffic) -> Bool {
 
 pub spec fn stays_fit(stays: [Stay], delay: Int, traffic: Traffic) -> Bool {
   every stay in stays { stay_fits(stay, delay, traffic) }
+}
+
+// A train that fits `delay` seconds later still fits once its times have been rewritten that much
+// later, on the clock that goes round.
+pub proof fn fits_once_moved(
+  train: Train,
+  moved: Train,
+  delay: Int,
+  position: Size,
+  traffic: Traffic,
+) {
+  require -day < delay < day and moved.is_later_by(train, delay)
+  require legs_fit(train.legs(position), delay, traffic)
+    and stays_fit(train.stays(position), delay, traffic)
+  claim legs_fit(moved.legs(position), 0, traffic) and stays_fit(moved.stays(position), 0, traffic)
+
+  prove every at, leg in moved.legs(position) {
+    leg_fits(leg, 0, traffic.legs, traffic.headway)
+  } by {
+    prove every other in traffic.legs {
+      if other.from == leg.from { clears(leg, 0, other, traffic.headway) }
+    } by {
+      clears_once_moved(train.legs(position)[at], leg, delay, other, traffic.headway)
+    }
+  }
+
+  prove every at, stay in moved.stays(position) { stay_fits(stay, 0, traffic) } by {
+    stay_fits_once_moved(train.stays(position)[at], stay, delay, traffic)
+  }
+}
+
+proof fn clears_once_moved(leg: Leg, moved: Leg, delay: Int, other: Leg, headway: Margin) {
+  require -day < delay < day and clears(leg, delay, other, headway)
+  require moved.leaves == (leg.leaves + delay).floor_mod(day)
+    and moved.arrives == (leg.arrives + delay).floor_mod(day)
+  claim clears(moved, 0, other, headway)
+
+  spec midnights = (leg.leaves + delay).floor_div(day)
+  prove every days: Int { keep_apart(other, moved, days * day, headway) } by {
+    if -3 <= days <= 3 {
+      prove keep_apart(other, leg, delay + (days - midnights) * day, headway)
+    }
+  }
+}
+
+proof fn stay_fits_once_moved(stay: Stay, moved: Stay, delay: Int, traffic: Traffic) {
+  require -day < delay < day and stay_fits(stay, delay, traffic) and moved.place == stay.place
+  require moved.arrives == (stay.arrives + delay).floor_mod(day)
+    and moved.leaves == (stay.leaves + delay).floor_mod(day)
+  claim stay_fits(moved, 0, traffic)
+
+  prove every time in 0..day {
+    holds_track(moved, time, traffic.clearance)
+      == holds_track(stay, (time - delay).floor_mod(day), traffic.clearance)
+  }
 }

@@ -118,7 +118,34 @@ pub fn Train.span(self) -> Span {
   Span { start: @calls[0].arrives, length: standing + running + 1 }
 }
 
+// Whether it's the same train, with the same running and stopping times.
+pub spec fn Train.runs_like(self, other: Train) -> Bool {
+  @number == other.number
+    and @direction == other.direction
+    and @calls.size == other.calls.size
+    and (every at, call in @calls {
+      call.station == other.calls[at].station
+        and clock.elapsed(call.arrives, call.leaves)
+          == clock.elapsed(other.calls[at].arrives, other.calls[at].leaves)
+    })
+    and every at in 1..@calls.size {
+      clock.elapsed(@calls[at - 1].leaves, @calls[at].arrives)
+        == clock.elapsed(other.calls[at - 1].leaves, other.calls[at].arrives)
+    }
+}
+
+pub spec fn Train.is_later_by(self, other: Train, delay: Int) -> Bool {
+  @direction == other.direction and @calls.size == other.calls.size and every at, call in @calls {
+    call.station == other.calls[at].station
+      and call.arrives == (other.calls[at].arrives + delay).floor_mod(clock.day)
+      and call.leaves == (other.calls[at].leaves + delay).floor_mod(clock.day)
+  }
+}
+
 pub fn Train.departing_at(self, time: Time) -> Train {
+  claim result.departure() == time and result.runs_like(self)
+  claim result.is_later_by(self, time - @departure())
+
   delay = time - @departure()
   calls = @calls.map(call => Call {
     ..call,
