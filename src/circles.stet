@@ -25,6 +25,27 @@ pub table name_of(kind: Kind) -> Str {
 }
 
 pub fn in_frame(marks: [Mark], frame: Frame) -> List<Circle> {
+  // Each mark is circled wherever the plot shows its time, and nothing else is.
+  claim if frame.shown.length <= clock.day {
+    every at, mark in marks {
+      every seconds in 0..=frame.shown.length {
+        if frame.is_at(seconds, mark.spot.time) {
+          any circle in result {
+            circle.number == at + 1 and identical(circle.centre.x, frame.x(seconds))
+          }
+        }
+      }
+    }
+  }
+
+  claim every circle in result {
+    marks.get(circle.number - 1) == circle.mark
+      and identical(circle.centre.y, frame.y(circle.mark.metres))
+      and any seconds in 0..=frame.shown.length {
+        frame.is_at(seconds, circle.mark.spot.time) and identical(circle.centre.x, frame.x(seconds))
+      }
+  }
+
   var circles = List<Circle>()
   for at, mark in marks {
     for seconds in frame.showings(mark.spot.time, 0) {

@@ -62,11 +62,31 @@ pub fn Frame.y(self, metres: Int) -> F64 {
   @top + @height * F64(metres - first) / F64(last - first)
 }
 
+// Whether the clock shows `time`, this many seconds from the left edge.
+pub spec fn Frame.is_at(self, seconds: Int, time: Time) -> Bool {
+  (@shown.start + seconds).floor_mod(day) == time
+}
+
 // Something starts at `time` every day and lasts `length`. Returns each start that leaves part of
 // it on the plot, so a train that's running at the left edge comes in from the day before.
 pub fn Frame.showings(self, time: Time, length: Int) -> List<Int> {
+  claim every start in result { -length <= start <= @shown.length and @is_at(start, time) }
+  claim if @shown.length <= day {
+    every start in -length..=@shown.length {
+      if @is_at(start, time) { result.has(start) }
+    }
+  }
+
   var starts = List<Int>(), start = clock.elapsed(@shown.start, time) + day
   while start + length >= 0 {
+    invariant @is_at(start, time)
+    invariant every shown in starts { -length <= shown <= @shown.length and @is_at(shown, time) }
+    invariant if @shown.length <= day {
+      every later in start + 1..=@shown.length {
+        if @is_at(later, time) { starts.has(later) }
+      }
+    }
+
     if start <= @shown.length { starts.push(start) }
     start -= day
   }
