@@ -1,158 +1,165 @@
 #!/usr/bin/env python3
-"""Reads the circles and the shading back from charts of random timetables, and compares them with
-a slow model. The model has no clock that goes round: its trains run in the seconds either side of
-zero, which the program sees as either side of midnight."""
+"""Reads back the charts of random timetables, in random views, and compares them with the slow model
+in railway.py."""
 import os
 import random
 import subprocess
-from collections import namedtuple
-from fractions import Fraction
-from math import ceil
-from xml.etree import ElementTree
+import sys
+from collections import Counter
+from functools import lru_cache
 
-SVG = "{http://www.w3.org/2000/svg}"
-EDGE = 600  # The chart shows this many seconds each side of midnight, at a pixel for each.
+sys.dont_write_bytecode = True
 
-Call = namedtuple("Call", "station arrives leaves")
-Line = namedtuple("Line", "km passing headway clearance")
+import railway
+from picture import ROUNDING, Picture
+from railway import DAY, Call, Line
 
+EDGE = 600  # Every departure is tried for this many seconds each side of a timetable's centre.
 
-def random_line(rng):
-    km = sorted(rng.sample(range(100), rng.randint(2, 5)))
-    return Line(km, [rng.choice([0, 0, 1, 2]) for _ in km], rng.randint(1, 8), rng.randint(1, 8))
+seen = Counter()  # The kinds of case that the random timetables have reached.
 
 
-def random_train(rng, line):
-    first, last = rng.sample(range(len(line.km)), 2)
-    step = 1 if first < last else -1
-    calls, time = [], rng.randint(-80, 40)
-    for station in range(first, last + step, step):
-        leaves = time + rng.choice([0, 0, rng.randint(1, 25)])
-        calls.append(Call(station, time, leaves))
-        time = leaves + rng.randint(1, 30)
-    return calls
+def clock(time):
+    time %= DAY
+    return f"{time // 3600:02}:{time // 60 % 60:02}:{time % 60:02}"
 
 
-def timetable_text(line, trains, extra):
-    def clock(time):
-        time %= 86400
-        return f"{time // 3600}:{time // 60 % 60:02}:{time % 60:02}"
+class Timetable:
+    """Its trains are crowded round `centre`. Times are close to multiples of `unit`, so that ties and
+    near misses are common. With the longest unit, a train may run for over a day."""
 
-    rows = [f"headway {line.headway}s", f"clearance {line.clearance}s"]
-    rows += [f"station {km} S{at} passing {line.passing[at]}" for at, km in enumerate(line.km)]
-    for at, train in enumerate(trains + [extra]):
-        rows.append(f"train {at}" if at < len(trains) else "extra X")
-        rows += [f"{clock(call.arrives)} {clock(call.leaves)} S{call.station}" for call in train]
-    return "\n".join(rows)
+    def __init__(self, rng, centre, unit):
+        self.rng, self.centre, self.unit = rng, centre, unit
+        km = sorted(rng.sample(range(100), rng.randint(2, 5)))
+        self.line = Line(
+            [1000 * each + rng.choice([0, 0, 125, 500]) for each in km],
+            [rng.choice([0, 0, 1, 2]) for _ in km],
+            self.length(1, 8),
+            self.length(1, 8),
+        )
+        self.written = [self.random_calls() for _ in range(rng.randint(1, 11))]
+        *self.trains, self.extra = [railway.with_passing_times(self.line, w) for w in self.written]
+        self.fits = lru_cache(None)(lambda time: railway.fits(self.line, self.trains, self.extra, time))
 
+    def length(self, least, most):
+        jitter = self.rng.choice([0, 0, -1, 1]) if self.unit > 1 else 0
+        return self.rng.randint(least, most) * self.unit + jitter
 
-def same_way(train, others):
-    def is_down(calls):
-        return calls[0].station < calls[1].station
+    def random_calls(self):
+        rng = self.rng
+        first, last = rng.sample(range(len(self.line.metres)), 2)
+        step = 1 if first < last else -1
+        calls, time = [], self.centre + self.length(-80, 40)
+        for station in range(first, last + step, step):
+            if station in (first, last) or rng.random() < 0.6:
+                leaves = time + rng.choice([0, 0, self.length(1, 25)])
+                calls.append(Call(station, time, leaves))
+                time = leaves + self.length(1, 30)
+        return calls
 
-    return [other for other in others if other is not train and is_down(other) == is_down(train)]
+    def is_too_fast(self):
+        trains = self.trains + [self.extra]
+        return any(start.leaves == end.arrives for t in trains for start, end in zip(t, t[1:]))
 
+    def text(self):
+        line = self.line
+        rows = [f"headway {line.headway}s", f"clearance {line.clearance}s"]
+        for at, metres in enumerate(line.metres):
+            rows.append(f"station {metres / 1000} S{at} passing {line.passing[at]}")
+        for at, calls in enumerate(self.written):
+            rows.append(f"train T{at}" if at < len(self.trains) else "extra X")
+            for call in calls:
+                times = [clock(time) for time in sorted({call.arrives, call.leaves})]
+                rows.append(f"{' '.join(times)} S{call.station}")
+        return "\n".join(rows)
 
-def between_stations(line, train, other):
-    """Yields the time and km of each thing that `train` does wrong by following `other`."""
-    for start, end in zip(train, train[1:]):
-        for other_start, other_end in zip(other, other[1:]):
-            if start.station != other_start.station:
-                continue
-            before, after = start.leaves - other_start.leaves, end.arrives - other_end.arrives
-            if 0 <= before < line.headway:
-                yield start.leaves, line.km[start.station]
-            if 0 <= after < line.headway:
-                yield end.arrives, line.km[end.station]
-            if after < 0 < before:
-                share = Fraction(before, before - after)
-                length = line.km[end.station] - line.km[start.station]
-                time = start.leaves + share * (end.arrives - start.leaves)
-                yield ceil(time), line.km[start.station] + share * length
+    def run(self, command, *options):
+        arguments = [os.environ["PROGRAM"], command, "-", *options]
+        return subprocess.run(arguments, input=self.text(), text=True, capture_output=True)
 
+    def chart(self, view):
+        options = []
+        if view:
+            start, length, scale = view
+            options = ["--from", clock(start), "--to", clock(start + length), "--scale", str(scale)]
+        result = self.run("chart", *options)
+        assert result.returncode == 0, result.stderr
+        return Picture(result.stdout, self.line, view)
 
-def is_full(line, others, station, time):
-    present = [
-        call
-        for other in others
-        for call in other
-        if call.station == station and call.arrives <= time < call.leaves + line.clearance
-    ]
-    return len(present) >= 1 + line.passing[station]
-
-
-def conflicts(line, trains):
-    for train in trains:
-        others = same_way(train, trains)
-        for other in others:
-            yield from between_stations(line, train, other)
-        for call in train:
-            if is_full(line, others, call.station, call.arrives):
-                yield call.arrives, line.km[call.station]
-
-
-def fits(line, trains, extra, departure):
-    delay = departure - extra[0].leaves
-    moved = [Call(call.station, call.arrives + delay, call.leaves + delay) for call in extra]
-    others = same_way(moved, trains)
-    return not any(
-        any(between_stations(line, moved, other)) or any(between_stations(line, other, moved))
-        for other in others
-    ) and not any(
-        is_full(line, others, call.station, time)
-        for call in moved
-        for time in range(call.arrives, call.leaves + line.clearance)
-    )
+    def departures_to_try(self, windows):
+        """Returns times of day, which include those on both sides of each edge of these windows."""
+        reach = EDGE if self.unit == 1 else DAY // 2
+        times = list(range(self.centre - reach, self.centre + reach + 1, self.unit))
+        times += [time for first, last in windows for time in (first - 1, first, last, last + 1)]
+        return {time % DAY for time in times}
 
 
-def read_chart(line, svg):
-    """Returns the times and km of the circles, and the departures that are shaded."""
-    page = ElementTree.fromstring(svg)
-    midnight = page.find(f".//{SVG}line[@class='midnight']")
-    x_zero, top, bottom = (float(midnight.get(name)) for name in ("x1", "y1", "y2"))
-
-    def time_at(x):
-        return round(float(x) - x_zero)
-
-    def km_at(y):
-        return line.km[0] + (float(y) - top) / (bottom - top) * (line.km[-1] - line.km[0])
-
-    circles = [
-        (time_at(circle.get("cx")), km_at(circle.get("cy")))
-        for circle in page.findall(f"{SVG}g[@id='conflicts']//{SVG}circle")
-    ]
-    shaded = set()
-    for bar in page.findall(f".//{SVG}rect[@class='departures']"):
-        first = time_at(bar.get("x"))
-        last = first + round(float(bar.get("width")))
-        shaded.update(range(max(first, -EDGE), min(last, EDGE) + 1))
-    return circles, shaded
+def on_each_day(time, first, last):
+    return range(first + (time - first) % DAY, last + 1, DAY)
 
 
 def unmatched(spots, others):
     return [
-        (time, km)
-        for time, km in spots
-        if not any(time == other_time and abs(km - other_km) < 0.01 for other_time, other_km in others)
+        spot
+        for spot in spots
+        if not any(spot[0] == other[0] and abs(spot[1] - other[1]) < ROUNDING for other in others)
     ]
+
+
+def check_circles(timetable, picture):
+    expected = [
+        (shown, picture.y(metres))
+        for time, metres in railway.conflicts(timetable.line, timetable.trains)
+        for shown in on_each_day(time, picture.start, picture.end)
+    ]
+    circles = picture.circles()
+    assert not unmatched(expected, circles), f"not circled: {unmatched(expected, circles)}"
+    assert not unmatched(circles, expected), f"no conflict: {unmatched(circles, expected)}"
+
+
+def check_shading(timetable, picture):
+    bars = picture.bars()
+    for time in timetable.departures_to_try(bars):
+        for departure in on_each_day(time, picture.start, picture.end):
+            is_shaded = any(first <= departure <= last for first, last in bars)
+            assert is_shaded == timetable.fits(time), f"the shading at {clock(time)}"
+
+
+def random_view(rng, timetable):
+    start = timetable.centre + timetable.length(-120, 120)
+    length = rng.choice([DAY, rng.randint(1, DAY), min(timetable.length(1, 100), DAY)])
+    return start, length, rng.choice([2, 7, 120])
+
+
+def check(rng, timetable):
+    """Returns False if the timetable is rightly refused."""
+    if timetable.is_too_fast():
+        result = timetable.run("chart")
+        assert result.returncode == 2 and "in no time at all" in result.stderr and not result.stdout
+        seen["a train that's too fast"] += 1
+        return False
+
+    for written, train in zip(timetable.written, timetable.trains):
+        seen["a passing time"] += len(written) < len(train)
+        seen["a run of over a day"] += train[-1].leaves - train[0].arrives > DAY
+    for view in [(timetable.centre - EDGE, 2 * EDGE, 60), None, random_view(rng, timetable)]:
+        picture = timetable.chart(view)
+        check_circles(timetable, picture)
+        check_shading(timetable, picture)
+    return True
 
 
 def main():
     rng = random.Random(1)
-    command = [os.environ["PROGRAM"], "chart", "-", "--from", "23:50", "--to", "00:10", "--scale", "60"]
-    for _ in range(200):
-        line = random_line(rng)
-        trains = [random_train(rng, line) for _ in range(rng.randint(0, 10))]
-        extra = random_train(rng, line)
-        text = timetable_text(line, trains, extra)
-        svg = subprocess.run(command, input=text, text=True, capture_output=True, check=True).stdout
-        circles, shaded = read_chart(line, svg)
-
-        expected = list(conflicts(line, trains))
-        assert not unmatched(expected, circles), f"not circled: {unmatched(expected, circles)}\n{text}"
-        assert not unmatched(circles, expected), f"no conflict: {unmatched(circles, expected)}\n{text}"
-        fitting = {time for time in range(-EDGE, EDGE + 1) if fits(line, trains, extra, time)}
-        assert shaded == fitting, f"wrongly shaded or not: {sorted(shaded ^ fitting)}\n{text}"
+    for count, unit, is_at_midnight in [(200, 1, True), (30, 1, False), (30, 60, False), (40, 1200, False)]:
+        while count > 0:
+            timetable = Timetable(rng, 0 if is_at_midnight else rng.randrange(DAY), unit)
+            try:
+                count -= check(rng, timetable)
+            except AssertionError:
+                print(timetable.text())
+                raise
+    assert min(seen.values()) >= 5, f"some cases are seldom tried: {seen}"
 
 
 main()

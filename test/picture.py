@@ -1,0 +1,78 @@
+"""Reads a chart back into times and stations, for model.py."""
+from xml.etree import ElementTree
+
+from railway import DAY
+
+ROUNDING = 0.011  # Coordinates are written to a hundredth of a pixel.
+
+
+def seconds_in(text):
+    return sum(int(part) * unit for part, unit in zip(text.split(":"), (3600, 60, 1)))
+
+
+def numbers(element, names):
+    return [float(element.get(name)) for name in names.split()]
+
+
+class Picture:
+    """`view` is the first time, the length and the scale that were asked for, or None."""
+
+    def __init__(self, svg, line, view):
+        self.page = ElementTree.fromstring(svg.replace(' xmlns="', ' ignored="', 1))
+        self.line = line
+        self.left, width = numbers(self.page.find("clipPath/rect"), "x width")
+        times = [
+            (float(text.get("x")), seconds_in(text.text))
+            for text in self.in_group("grid", "text")
+            if "time" in text.get("class")
+        ]
+        if view:
+            self.start, length, scale = view
+            self.pixels_a_second = scale / 60
+        else:
+            (x, time), (next_x, next_time) = sorted(set(times))[:2]
+            length = 600 * round(width / (next_x - x) * ((next_time - time) % DAY) / 600)
+            self.pixels_a_second = width / length
+            self.start = time - round((x - self.left) / self.pixels_a_second)
+        self.end = self.start + length
+        self.station_heights = [
+            float(row.get("y1"))
+            for row in self.in_group("grid", "line")
+            if row.get("class") in ("plain", "passing")
+        ]
+
+        # The axes agree with what's written on them.
+        assert abs(self.x(self.end) - self.left - width) < ROUNDING, "the plot's width"
+        assert all(self.time_at(x) % DAY == time for x, time in times), "the times on the grid"
+        assert len(self.station_heights) == len(line.metres), "the number of stations"
+        for height, metres in zip(self.station_heights, line.metres):
+            assert abs(height - self.y(metres)) < ROUNDING, "a station's height"
+
+    def in_group(self, name, tag):
+        return self.page.findall(f"g[@id='{name}']//{tag}")
+
+    def x(self, time):
+        return self.left + (time - self.start) * self.pixels_a_second
+
+    def y(self, metres):
+        top, bottom = self.station_heights[0], self.station_heights[-1]
+        first, last = self.line.metres[0], self.line.metres[-1]
+        return top + (bottom - top) * (metres - first) / (last - first)
+
+    def time_at(self, x):
+        time = self.start + round((x - self.left) / self.pixels_a_second)
+        assert abs(self.x(time) - x) < ROUNDING, f"x = {x} isn't at a whole second"
+        return time
+
+    def circles(self):
+        """Returns the time and the height of each."""
+        centres = [numbers(circle, "cx cy") for circle in self.in_group("conflicts", "circle")]
+        return [(self.time_at(x), y) for x, y in centres]
+
+    def bars(self):
+        """Returns the first and last departure of each."""
+        sizes = [numbers(bar, "x width") for bar in self.in_group("windows", "rect")]
+        return [
+            (self.time_at(x), self.time_at(x) + round(width / self.pixels_a_second))
+            for x, width in sizes
+        ]
