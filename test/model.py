@@ -7,6 +7,7 @@ import subprocess
 import sys
 from collections import Counter
 from functools import lru_cache
+from math import atan2, degrees, hypot
 
 sys.dont_write_bytecode = True
 
@@ -117,12 +118,86 @@ def check_circles(timetable, picture):
     assert not unmatched(circles, expected), f"no conflict: {unmatched(circles, expected)}"
 
 
+def corners_of(run):
+    return [(time, call.station) for call in run for time in sorted({call.arrives, call.leaves})]
+
+
 def check_shading(timetable, picture):
-    bars = picture.bars()
+    extra, bars = timetable.extra, picture.bars()
+    for (first, last), (corners, bar_height) in zip(bars, picture.bands()):
+        edges = [corners_of(railway.leaving_at(extra, time)) for time in (first, last)]
+        assert corners == edges[0] + edges[1][::-1], f"the band from {clock(first)}"
+        assert abs(bar_height - picture.station_heights[extra[0].station]) < ROUNDING, "a bar's height"
+        seen["a band"] += 1
+
+    # A departure has a band if any of its run is on the plot.
+    earliest = picture.start - (extra[-1].leaves - extra[0].leaves)
+    latest = picture.end + (extra[0].leaves - extra[0].arrives)
     for time in timetable.departures_to_try(bars):
-        for departure in on_each_day(time, picture.start, picture.end):
+        for departure in on_each_day(time, earliest, latest):
             is_shaded = any(first <= departure <= last for first, last in bars)
             assert is_shaded == timetable.fits(time), f"the shading at {clock(time)}"
+
+
+def lines_for(number, train, picture):
+    runs = railway.runs_during(train, picture.start, picture.end)
+    return [(number, corners_of(run)) for run in runs]
+
+
+def check_trains(timetable, picture):
+    expected = [
+        line for at, train in enumerate(timetable.trains) for line in lines_for(f"T{at}", train, picture)
+    ]
+    assert picture.lines("trains") == sorted(expected), "the trains' lines"
+
+
+def check_extra(timetable, picture, windows):
+    wanted = timetable.extra[0].leaves
+    fitting = filter(timetable.fits, timetable.departures_to_try(windows) | {wanted % DAY})
+    first = min(fitting, key=lambda time: (time - wanted) % DAY, default=None)
+    expected = []
+    if first is not None:
+        expected = lines_for("X", railway.leaving_at(timetable.extra, first), picture)
+    assert picture.lines("extra") == expected, "the extra's line"
+    seen["an extra that never fits"] += first is None
+    seen["an extra that's moved"] += first not in (None, wanted % DAY)
+    seen["an extra that fits as it is"] += first == wanted % DAY
+
+
+def lies_along(picture, corners, x, y, angle):
+    points = [(picture.x(time), picture.station_heights[station]) for time, station in corners]
+    for (left, start), (right, end) in zip(points, points[1:]):
+        across, down = right - left, end - start
+        distance = abs((x - left) * down - (y - start) * across) / hypot(across, down)
+        is_turned = abs(angle - degrees(atan2(down, across))) < 0.1
+        if left - ROUNDING < x < right + ROUNDING and distance < 2 * ROUNDING and is_turned:
+            return True
+    return False
+
+
+def check_numbers(picture):
+    labels = picture.train_numbers()
+    shown = [
+        (number, corners)
+        for number, corners in picture.lines("trains") + picture.lines("extra")
+        if corners[0][0] < picture.end and corners[-1][0] > picture.start
+    ]
+    assert len(labels) == len(shown), "how many trains are numbered"
+    for number, corners in shown:
+        assert any(
+            text == number
+            and picture.left <= x <= picture.x(picture.end) + ROUNDING
+            and lies_along(picture, corners, x, y, angle)
+            for text, x, y, angle in labels
+        ), f"the number of {number}"
+
+
+def check_default_view(timetable, picture):
+    if picture.end - picture.start == DAY:
+        return
+    for number, corners in picture.lines("trains") + picture.lines("extra"):
+        assert picture.start <= corners[0][0] and corners[-1][0] <= picture.end, f"{number} is cut off"
+    assert len(picture.lines("trains")) == len(timetable.trains), "a train is out of view"
 
 
 def random_view(rng, timetable):
@@ -142,10 +217,17 @@ def check(rng, timetable):
     for written, train in zip(timetable.written, timetable.trains):
         seen["a passing time"] += len(written) < len(train)
         seen["a run of over a day"] += train[-1].leaves - train[0].arrives > DAY
+    whole_day = (0, DAY, 2)
+    windows = timetable.chart(whole_day).bars()
     for view in [(timetable.centre - EDGE, 2 * EDGE, 60), None, random_view(rng, timetable)]:
         picture = timetable.chart(view)
         check_circles(timetable, picture)
         check_shading(timetable, picture)
+        check_trains(timetable, picture)
+        check_extra(timetable, picture, windows)
+        check_numbers(picture)
+        if view is None:
+            check_default_view(timetable, picture)
     return True
 
 

@@ -1,4 +1,5 @@
 """Reads a chart back into times and stations, for model.py."""
+import re
 from xml.etree import ElementTree
 
 from railway import DAY
@@ -12,6 +13,10 @@ def seconds_in(text):
 
 def numbers(element, names):
     return [float(element.get(name)) for name in names.split()]
+
+
+def points(shape):
+    return [map(float, point.split(",")) for point in shape.get("points").split()]
 
 
 class Picture:
@@ -75,4 +80,29 @@ class Picture:
         return [
             (self.time_at(x), self.time_at(x) + round(width / self.pixels_a_second))
             for x, width in sizes
+        ]
+
+    def corners(self, shape):
+        """Returns the time and the station of each."""
+        return [(self.time_at(x), self.station_heights.index(y)) for x, y in points(shape)]
+
+    def bands(self):
+        """Returns the corners of each, and the height of the middle of its bar."""
+        return [
+            (self.corners(band.find("polygon")), top + height / 2)
+            for band in self.page.findall("g[@id='windows']/g")
+            for top, height in [numbers(band.find("rect"), "y height")]
+        ]
+
+    def lines(self, group):
+        """Returns the number and the corners of each train in the group."""
+        shapes = self.in_group(group, "polyline")
+        return sorted((shape.findtext("title"), self.corners(shape)) for shape in shapes)
+
+    def train_numbers(self):
+        """Returns each with its place on the page, and its angle."""
+        return [
+            (label.findtext("text"), *map(float, re.findall(r"-?[\d.]+", label.get("transform"))))
+            for label in self.in_group("labels", "g")
+            if label.find("text").get("class") == "number"
         ]
