@@ -1,8 +1,9 @@
 #!/usr/bin/env python3
-"""Reads back the charts of random timetables, in random views, and compares them with the slow model
-in railway.py."""
+"""Reads back the reports and the charts of random timetables, in random views, and compares them
+with the slow model in railway.py."""
 import os
 import random
+import re
 import subprocess
 import sys
 from collections import Counter
@@ -12,22 +13,21 @@ from math import atan2, degrees, hypot
 sys.dont_write_bytecode = True
 
 import railway
-from picture import ROUNDING, Picture
-from railway import DAY, Call, Line
+from picture import ROUNDING, Picture, seconds_in
+from railway import DAY, Call, Line, clock
 
 EDGE = 600  # Every departure is tried for this many seconds each side of a timetable's centre.
+
+RED = "#d91e1e"
+COLOURS = [("overtakes", RED), ("no free track", "#c2188f"), ("headway", "#e8730c")]  # Worst first.
+WORDINGS = ["leaves", "arrives", "passes", "same second", "same track", "no passing", "no free"]
 
 seen = Counter()  # The kinds of case that the random timetables have reached.
 
 
-def clock(time):
-    time %= DAY
-    return f"{time // 3600:02}:{time // 60 % 60:02}:{time % 60:02}"
-
-
 class Timetable:
-    """Its trains are crowded round `centre`. Times are close to multiples of `unit`, so that ties and
-    near misses are common. With the longest unit, a train may run for over a day."""
+    """Its trains are crowded round `centre`. Times are close to multiples of `unit`, so that ties
+    and near misses are common. With the longest unit, a train may run for over a day."""
 
     def __init__(self, rng, centre, unit):
         self.rng, self.centre, self.unit = rng, centre, unit
@@ -40,7 +40,11 @@ class Timetable:
         )
         self.written = [self.random_calls() for _ in range(rng.randint(1, 11))]
         *self.trains, self.extra = [railway.with_passing_times(self.line, w) for w in self.written]
-        self.fits = lru_cache(None)(lambda time: railway.fits(self.line, self.trains, self.extra, time))
+        self.named = {f"T{at}": train for at, train in enumerate(self.trains)}
+
+    @lru_cache(None)
+    def fits(self, time):
+        return railway.fits(self.line, self.trains, self.extra, time)
 
     def length(self, least, most):
         jitter = self.rng.choice([0, 0, -1, 1]) if self.unit > 1 else 0
@@ -99,23 +103,87 @@ def on_each_day(time, first, last):
     return range(first + (time - first) % DAY, last + 1, DAY)
 
 
-def unmatched(spots, others):
-    return [
-        spot
-        for spot in spots
-        if not any(spot[0] == other[0] and abs(spot[1] - other[1]) < ROUNDING for other in others)
-    ]
+def read_report(report):
+    """Returns the time, the location and the reasons of each conflict, and the windows."""
+    marks, windows = [], []
+    for row in report.splitlines()[2:]:
+        cells = re.split(r" {2,}", row.strip())
+        if len(cells) == 4:
+            assert int(cells[0]) == len(marks) + 1, "the conflicts' numbers"
+            marks.append((seconds_in(cells[1]), cells[2], [cells[3]]))
+        elif cells[0].startswith("T"):
+            marks[-1][2].append(cells[0])
+        elif cells[0] == "at any time":
+            windows.append((0, DAY - 1))
+        elif row.startswith("  "):
+            times = [seconds_in(time) for time in re.findall(r"[\d:]+", row)]
+            windows.append((times[0], times[0] + (times[-1] - times[0]) % DAY))
+    return marks, windows
 
 
-def check_circles(timetable, picture):
+def metres_of(line, spot):
+    return line.metres[spot.station] + spot.step * spot.metres_on
+
+
+def location_of(line, spot):
+    if spot.metres_on == 0:
+        return f"S{spot.station}"
+    return f"S{spot.station} to S{spot.station + spot.step}, km {metres_of(line, spot) / 1000:g}"
+
+
+def colour_for(reasons):
+    return next(colour for words, colour in COLOURS if any(words in reason for reason in reasons))
+
+
+def check_report(timetable):
+    """Returns the spot and the reasons of each conflict, in the report's order, and the windows."""
+    line = timetable.line
+    expected = railway.conflicts(line, timetable.named)
+    result = timetable.run("check")
+    assert result.returncode == (1 if expected else 0), "the exit code"
+    seen["a safe timetable"] += not expected
+
+    listed, windows = read_report(result.stdout)
+    marks = []
+    for time, location, reasons in listed:
+        spots = [
+            spot
+            for spot, truths in expected.items()
+            if (spot.time, location_of(line, spot)) == (time, location)
+            and truths.issuperset(reasons)
+        ]
+        assert spots and len(set(reasons)) == len(reasons), f"untrue or repeated: {reasons}"
+        truths = expected.pop(spots[0])
+        overtakes = {truth for truth in truths if "on the same track" in truth}
+        assert overtakes.issubset(reasons), f"not all named: {overtakes}"
+        assert colour_for(truths) != RED or colour_for(reasons) == RED, f"no overtake: {reasons}"
+        marks.append((spots[0], reasons))
+        for words in WORDINGS:
+            seen[words] += any(words in reason for reason in reasons)
+    assert not expected, f"not listed: {expected}"
+
+    for time in timetable.departures_to_try(windows):
+        count = sum((time - first) % DAY <= last - first for first, last in windows)
+        assert count == timetable.fits(time), f"the windows at {clock(time)}"
+    for first, last in windows:
+        assert last - first == DAY - 1 or not timetable.fits((last + 1) % DAY), "a window is split"
+    return marks, windows
+
+
+def check_circles(timetable, picture, marks):
     expected = [
-        (shown, picture.y(metres))
-        for time, metres in railway.conflicts(timetable.line, timetable.trains)
-        for shown in on_each_day(time, picture.start, picture.end)
+        (number, time, spot, reasons)
+        for number, (spot, reasons) in enumerate(marks, 1)
+        for time in on_each_day(spot.time, picture.start, picture.end)
     ]
     circles = picture.circles()
-    assert not unmatched(expected, circles), f"not circled: {unmatched(expected, circles)}"
-    assert not unmatched(circles, expected), f"no conflict: {unmatched(circles, expected)}"
+    assert [circle[:2] for circle in circles] == [each[:2] for each in expected], "the circles"
+    for (number, time, height, colour, tooltip), (_, _, spot, reasons) in zip(circles, expected):
+        metres = metres_of(timetable.line, spot)
+        assert abs(height - picture.y(metres)) < ROUNDING, f"circle {number}'s height"
+        assert colour == colour_for(reasons), f"circle {number}'s colour"
+        location = location_of(timetable.line, spot)
+        assert tooltip == f"{number}. {clock(time)}, {location}: {'; '.join(reasons)}", tooltip
 
 
 def corners_of(run):
@@ -127,7 +195,7 @@ def check_shading(timetable, picture):
     for (first, last), (corners, bar_height) in zip(bars, picture.bands()):
         edges = [corners_of(railway.leaving_at(extra, time)) for time in (first, last)]
         assert corners == edges[0] + edges[1][::-1], f"the band from {clock(first)}"
-        assert abs(bar_height - picture.station_heights[extra[0].station]) < ROUNDING, "a bar's height"
+        assert abs(bar_height - picture.station_heights[extra[0].station]) < ROUNDING, "its bar"
         seen["a band"] += 1
 
     # A departure has a band if any of its run is on the plot.
@@ -146,7 +214,7 @@ def lines_for(number, train, picture):
 
 def check_trains(timetable, picture):
     expected = [
-        line for at, train in enumerate(timetable.trains) for line in lines_for(f"T{at}", train, picture)
+        line for name, train in timetable.named.items() for line in lines_for(name, train, picture)
     ]
     assert picture.lines("trains") == sorted(expected), "the trains' lines"
 
@@ -196,7 +264,7 @@ def check_default_view(timetable, picture):
     if picture.end - picture.start == DAY:
         return
     for number, corners in picture.lines("trains") + picture.lines("extra"):
-        assert picture.start <= corners[0][0] and corners[-1][0] <= picture.end, f"{number} is cut off"
+        assert picture.start <= corners[0][0] < corners[-1][0] <= picture.end, f"{number} is cut off"
     assert len(picture.lines("trains")) == len(timetable.trains), "a train is out of view"
 
 
@@ -217,11 +285,11 @@ def check(rng, timetable):
     for written, train in zip(timetable.written, timetable.trains):
         seen["a passing time"] += len(written) < len(train)
         seen["a run of over a day"] += train[-1].leaves - train[0].arrives > DAY
-    whole_day = (0, DAY, 2)
-    windows = timetable.chart(whole_day).bars()
-    for view in [(timetable.centre - EDGE, 2 * EDGE, 60), None, random_view(rng, timetable)]:
+    marks, windows = check_report(timetable)
+    close_up = (timetable.centre - EDGE, 2 * EDGE, 60)
+    for view in [close_up, None, (0, DAY, 2), random_view(rng, timetable)]:
         picture = timetable.chart(view)
-        check_circles(timetable, picture)
+        check_circles(timetable, picture, marks)
         check_shading(timetable, picture)
         check_trains(timetable, picture)
         check_extra(timetable, picture, windows)
@@ -233,7 +301,8 @@ def check(rng, timetable):
 
 def main():
     rng = random.Random(1)
-    for count, unit, is_at_midnight in [(200, 1, True), (30, 1, False), (30, 60, False), (40, 1200, False)]:
+    batches = [(200, 1, True), (30, 1, False), (30, 60, False), (40, 1200, False)]
+    for count, unit, is_at_midnight in batches:
         while count > 0:
             timetable = Timetable(rng, 0 if is_at_midnight else rng.randrange(DAY), unit)
             try:

@@ -70,9 +70,12 @@ class Picture:
         return time
 
     def circles(self):
-        """Returns the time and the height of each."""
-        centres = [numbers(circle, "cx cy") for circle in self.in_group("conflicts", "circle")]
-        return [(self.time_at(x), y) for x, y in centres]
+        """Returns the number, the time, the height, the colour and the tooltip of each."""
+        return [
+            (int(number.text), self.time_at(x), y, circle.get("stroke"), tooltip.text)
+            for tooltip, circle, number in self.in_group("conflicts", "g")
+            for x, y in [numbers(circle, "cx cy")]
+        ]
 
     def bars(self):
         """Returns the first and last departure of each."""

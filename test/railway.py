@@ -1,13 +1,29 @@
 """A slow model of the rules, for model.py. It has no clock that goes round: a time is any number of
 seconds from one midnight, and each day's run of a train is a train of its own."""
-from collections import namedtuple
+from collections import defaultdict, namedtuple
 from fractions import Fraction
+from itertools import chain
 from math import ceil, floor
 
 DAY = 86400
 
 Call = namedtuple("Call", "station arrives leaves")
 Line = namedtuple("Line", "metres passing headway clearance")
+Spot = namedtuple("Spot", "time station step metres_on")
+
+
+def clock(time):
+    time %= DAY
+    return f"{time // 3600:02}:{time // 60 % 60:02}:{time % 60:02}"
+
+
+def length_text(seconds):
+    parts = zip((seconds // 3600, seconds // 60 % 60, seconds % 60), "hms")
+    return "".join(f"{count}{unit}" for count, unit in parts if count)
+
+
+def spot(train, time, station, metres_on=0):
+    return Spot(time % DAY, station, 1 if is_down(train) else -1, metres_on)
 
 
 def with_passing_times(line, written):
@@ -53,22 +69,22 @@ def runs_near(line, train, others):
 
 
 def between_stations(line, train, other):
-    """Yields the time and metres of each thing that `train` does wrong by following `other`."""
+    """Yields the spot, verb and gap of each thing that `train` does wrong by following `other`."""
     for start, end in zip(train, train[1:]):
         for other_start, other_end in zip(other, other[1:]):
             if start.station != other_start.station:
                 continue
             before, after = start.leaves - other_start.leaves, end.arrives - other_end.arrives
             if 0 <= before < line.headway:
-                yield start.leaves, line.metres[start.station]
+                yield spot(train, start.leaves, start.station), "leaves", before
             if 0 <= after < line.headway:
-                yield end.arrives, line.metres[end.station]
+                yield spot(train, end.arrives, end.station), "arrives", after
             if after < 0 < before:
                 share = Fraction(before, before - after)
-                length = line.metres[end.station] - line.metres[start.station]
+                length = abs(line.metres[end.station] - line.metres[start.station])
                 time = start.leaves + share * (end.arrives - start.leaves)
-                beyond = ceil(share * abs(length)) * (1 if length > 0 else -1)
-                yield ceil(time), line.metres[start.station] + beyond
+                crossing = spot(train, ceil(time), start.station, ceil(share * length))
+                yield crossing, "overtakes", None
 
 
 def calls_at(station, runs):
@@ -79,15 +95,56 @@ def holders(line, calls, time):
     return [call for call in calls if call.arrives <= time < call.leaves + line.clearance]
 
 
+def said_between_stations(line, train, name, other):
+    runs = runs_near(line, train, [other])
+    faults = [fault for run in runs for fault in between_stations(line, train, run)]
+    for where, verb, gap in faults:
+        if verb == "overtakes":
+            yield where, f"overtakes {name} on the same track"
+            continue
+        if (where, "arrives", gap) in faults and (where, "leaves", gap) in faults:
+            yield where, f"passes {too_close(line, name, gap)}"
+        yield where, f"{verb} {too_close(line, name, gap)}"
+
+
+def too_close(line, name, gap):
+    when = f"{length_text(gap)} behind" if gap else "in the same second as"
+    return f"{when} {name}, {length_text(line.headway - gap)} short of the headway"
+
+
+def said_at_station(line, train, call, trains):
+    present = [
+        (name, holder)
+        for name, other in trains.items()
+        for there in [calls_at(call.station, runs_near(line, train, [other]))]
+        for holder in holders(line, there, call.arrives)
+    ]
+    spare = line.passing[call.station]
+    if len(present) <= spare:
+        return
+    where = spot(train, call.arrives, call.station)
+    overtaken = [
+        name for name, other in present if other.arrives < call.arrives <= call.leaves < other.leaves
+    ]
+    if spare == 0 and overtaken:
+        yield from ((where, f"overtakes {name} with no passing track") for name in overtaken)
+        return
+    clear = {name: holder.leaves + line.clearance for name, holder in present}
+    free_at = min(time for time in clear.values() if sum(t > time for t in clear.values()) <= spare)
+    for name in clear:
+        if clear[name] == free_at:
+            yield where, f"finds no free track until {name} is clear at {clock(free_at)}"
+
+
 def conflicts(line, trains):
-    for train in trains:
-        others = runs_near(line, train, trains)
-        for other in others:
-            yield from between_stations(line, train, other)
-        for call in train:
-            present = holders(line, calls_at(call.station, others), call.arrives)
-            if len(present) > line.passing[call.station]:
-                yield call.arrives, line.metres[call.station]
+    """Returns each spot that has a conflict, with all that could truly be said of it."""
+    found = defaultdict(set)
+    for number, train in trains.items():
+        said = [said_between_stations(line, train, name, other) for name, other in trains.items()]
+        said += [said_at_station(line, train, call, trains) for call in train]
+        for where, words in chain(*said):
+            found[where].add(f"{number} {words}")
+    return found
 
 
 def has_track_throughout(line, call, others):
