@@ -48,6 +48,18 @@ test "a chart of part of the day counts the conflicts that it leaves out" {
   expect chart.contains("Outside the times shown: 1 conflict.")
 }
 
+test "a conflict at both edges of a whole day is circled twice, but listed and counted once" {
+  trains = "train A; 23:58 Ash; 00:08 Birch; train B; 00:00 Ash; 00:20 Birch"
+  chart = chart_of(trains, whole_day)
+  expect chart.count(`<circle class="conflict" cx`) == 2
+  expect chart.count("short of the headway</text>") == 1
+  expect not chart.contains("Outside the times shown")
+}
+
+test "the hours that are shown take in the extra, even if it's far from the other trains" {
+  expect chart_of(night_train + "extra X; 04:00 Ash; 04:30 Dale").contains(">X</text>")
+}
+
 test "every conflict is circled, even if there are too many to list" {
   var trains = ""
   for at in 0..50 {

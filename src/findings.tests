@@ -17,3 +17,15 @@ test "a second later it waits for the next window, and keeps its times across mi
   expect next_fit_for("23:54:01 23:55:01 Ash; 00:05:01 00:07:01 Birch; 00:20:01 Cedar")
     == "00:01:00-00:02:00 00:12:00-00:14:00 00:27:00-00:27:00"
 }
+
+test "conflicts and windows are in order from the end of the longest break in service" {
+  found = about(samples.with_trains("""
+    train A; 00:10 Ash; 00:20 Birch; train B; 00:12 Ash; 00:23 Birch
+    train C; 23:30 Ash; 23:40 Birch; train D; 23:32 Ash; 23:43 Birch
+    train E; 23:50 Ash; 00:00 Birch
+    extra X; 12:00 Ash; 12:10 Birch
+    """))
+  expect found.marks.map(mark => clock.minute_text(mark.spot.time)) == ["23:32", "00:12"]
+  room = found.room else panic("the test has an extra")
+  expect room.windows.map(window => clock.minute_text(window.start)) == ["23:36", "23:53", "00:16"]
+}
