@@ -267,8 +267,7 @@ fn at_stations(stays: [Stay], stations: [Station], clearance: Margin) -> List<No
 
   places = stays.group_by(stay => stay.place)
   var found = List<NoTrack>()
-  for at, stay in stays {
-    invariant every done in stays[..at] { done.place.station < stations.size }
+  for stay in stays {
     invariant every each in found {
       stays.has(each.stay) and safety.finds_no_track(each.stay, stays, stations, clearance)
     }

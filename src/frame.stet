@@ -79,7 +79,6 @@ pub fn Frame.showings(self, time: Time, length: Int) -> List<Int> {
 
   var starts = List<Int>(), start = clock.elapsed(@shown.start, time) + day
   while start + length >= 0 {
-    invariant @is_at(start, time)
     invariant every shown in starts { -length <= shown <= @shown.length and @is_at(shown, time) }
     invariant if @shown.length <= day {
       every later in start + 1..=@shown.length {

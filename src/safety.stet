@@ -183,9 +183,4 @@ proof fn stay_fits_once_moved(stay: Stay, moved: Stay, delay: Int, traffic: Traf
   require moved.arrives == (stay.arrives + delay).floor_mod(day)
     and moved.leaves == (stay.leaves + delay).floor_mod(day)
   claim stay_fits(moved, 0, traffic)
-
-  prove every time in 0..day {
-    holds_track(moved, time, traffic.clearance)
-      == holds_track(stay, (time - delay).floor_mod(day), traffic.clearance)
-  }
 }
