@@ -21,12 +21,16 @@
 5. A departure is shaded only if the extra train conflicts with nothing along its whole run, and every
    such departure is shaded.
 6. A mistake in the timetable is refused with its line number, and never drawn as something else.
+7. No conflict is lost on its way to the circles or the exit code, and an impossible overtake is
+   always shown as one.
+8. A train has a time at every station on its run, in one direction, and at least a second apart.
+9. The extra is drawn at the first departure that fits, with its own running and stopping times.
 
 ## Other rules
 - Times have no dates, so a stop, or a run between two listed stations, has to be under 12 hours. A
   longer one is refused as a time that goes backward. A headway or a clearance is from 1s to 12h.
-- A passing time is rounded to the nearest second, and a train needs at least a second between
-  stations.
+- A passing time is rounded to the nearest second, and half a second is rounded up.
+- A `#` starts a comment at the start of a line, or when it stands alone. So `Yard #2` is a name.
 - A train can't turn back, and no two trains or stations have the same number or name.
 - A train takes a track at its first and last stations too, for the times that are written and the
   clearance after them. The headway applies to its leaving the first and arriving at the last.

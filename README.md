@@ -60,20 +60,45 @@ The line has one track for each direction, so only trains that run the same way 
 
 ## What's proved, and what's tested
 
-These are proved of the searches, for every timetable that has been read, to the second and across
-midnight:
+These are proved for every timetable that's accepted, to the second and across midnight.
+src/safety.stet and src/meaning.stet define the terms.
 
-- Every train that's too close, every overtake between stations and every train that finds no free
-  track is found, and nothing else is.
-- If none is found, two trains on the same track between stations are always at least a headway
-  apart, and no train arrives while another stands on its side of a station with no passing track.
-- A departure is in a window if, and only if, the extra stays a headway from every train on each
-  stretch between stations, and has a free track for all of its time at each station.
+- **The timetable.** Its stations are in order of distance. Each train has a time at every station on
+  its run, keeps to one direction, and takes at least a second from one to the next. So two trains
+  are held to share a track exactly where they run the same way over the same ground. A passing time
+  that's worked out is the nearest second at a steady speed.
+- **The searches.** Every train that's too close, every overtake between stations and every train that
+  finds no free track is found, and nothing else is. A close train is paired with the one just ahead
+  of it, and a train with no track with one that's in its way.
+- **The marks,** which are the numbered conflicts. Each conflict that's found has a mark at its place
+  and second, and no mark is made up. An impossible overtake is always marked as one, between
+  stations or at a station with no passing track. The one conflict that can be called something else
+  is a missing track, which is left as "too close" where keeping the headway would mend both.
+- **The circles.** A mark gets a circle with its number wherever the chart shows its time, and
+  nothing else gets one.
+- **The exit code.** If `check` can read the timetable and print its report, it exits with 0 exactly
+  if all trains on a track stay a headway apart and each finds a free track at each station.
+  Otherwise it exits with 1.
+- **The windows.** A departure is in a window if, and only if, the extra stays a headway from every
+  train on each stretch between stations, and has a free track for all of its time at each station.
+- **The extra.** If any departure fits, the extra is moved to the first that does, from its written
+  one on. It keeps its running and stopping times, and conflicts with nothing at its new times.
 
-Reading the timetable, working out passing times, wording the conflicts (and choosing which other
-train to name) and drawing are only tested. test/model.py reads the circles and the shading back from
-the charts of random timetables, and compares them with a separate model. It isn't proved that the
-program never stops on a bug: indexes and arithmetic are checked as it runs.
+The proofs start at the timetable as it was read, and stop short of the text that's printed. These
+are only tested:
+
+- That the timetable that's read is the one that was written, that a good one is accepted, and that a
+  mistake is refused with its line number.
+- The words for conflicts and windows, including the time at which a track is free, and their order.
+  Also that conflicts at one spot share a mark, and that a window isn't split in two.
+- Turning times and distances into pixels, and writing the SVG. That covers the circles' colours, the
+  shaded bands, the lines of the trains and the extra, their numbers and the grid.
+
+test/model.py runs the built program on 300 random timetables, some with stations left out or with
+runs of over a day. It reads back each report, and the chart in four views, and compares them with a
+separate model. It needs python3.
+
+It isn't proved that the program never stops on a bug: indexes and arithmetic are checked as it runs.
 
 A thousand trains through 50 stations take a second or two. The time grows with the square of the
 number of trains.
