@@ -77,6 +77,13 @@ test "chart never overwrites the timetable, and says if it can't save" with scen
   })
 }
 
+test "chart doesn't overwrite a timetable that it reads from standard input" with scenarios {
+  with_tool(() => {
+    expect run_command("chart - -o in", input: one_train).exit_code == 2
+    expect read_file("in") == one_train
+  })
+}
+
 test "bad input is named, and exits with 2" with scenarios {
   with_tool(() => {
     expect run_command("check x")
