@@ -37,6 +37,31 @@ sed 's/00:01:59/00:02/' in > mended
 expect_exit 0 "$PROGRAM" check - < mended
 expect_text out 'no conflicts'
 
+# However the timetable is read, and by whatever name, a chart is never saved over it.
+cp in kept
+ln -s in link
+ln in twin
+for name in in ./in link twin; do
+  for command in '"$0" chart in' '"$0" chart link' '"$0" chart kept' '"$0" chart - < in' \
+      '"$0" chart - <> in' '"$0" chart /dev/stdin < in' 'cat in | "$0" chart -' \
+      'sed s/3m/2m/ in | "$0" chart -'; do
+    expect_exit 2 sh -c "$command --out $name" "$PROGRAM"
+    expect_text err 'would overwrite'
+    cmp "$name" kept
+  done
+done
+
+# Anything else is replaced, such as the last chart, and a pipe isn't read from.
+"$PROGRAM" chart in > expected
+printf '\377' > picture
+for _ in 1 2; do
+  expect_exit 0 "$PROGRAM" chart - --out picture < in
+  cmp picture expected
+done
+expect_exit 0 "$PROGRAM" chart in --out /dev/stdout
+cmp out expected
+"$PROGRAM" chart in --out /dev/stdout | cmp - expected
+
 expect_exit 2 "$PROGRAM" check missing
 expect_text err 'no such file or folder'
 
