@@ -44,4 +44,5 @@
   and in `check`. The chart lists the first 40 that it shows, and counts the rest.
 - Both ends of a window are times at which the extra can leave. Conflicts among the other trains don't
   close a window, unless the extra would be part of one.
-- `chart` exits with 0 even if there are conflicts, and refuses to save over the timetable.
+- `chart` exits with 0 even if there are conflicts, and refuses to save over any file that holds a
+  timetable.

@@ -80,14 +80,21 @@ fn view_for(options: ChartOptions) -> View {
   View { shown: Span { start: from.time, length }, scale: options.scale }
 }
 
+// This goes by what the file holds, since a timetable that comes through a pipe has no name.
+fn holds_timetable(path: Path) -> Bool {
+  if io.stat(path)?.kind != :file { return false }
+  bytes = io.read(path)
+  text = bytes.utf8() else return false
+  _ = reader.parse(text) catch _ { return false }
+  true
+}
+
 fn draw(file: cli.FileOrDash, options: ChartOptions) -> u8 {
   timetable = load(file)
   out = options.out?.path()
-  if (file.path(), out) is (some(input), some(output)) {
-    is_input = io.is_same_file(input, output) catch e { fail Failure.write_failed("{e}") }
-    if is_input {
-      fail Failure.bad_input("--out would overwrite the timetable")
-    }
+  if out is some(path) {
+    is_timetable = holds_timetable(path) catch e { fail Failure.write_failed("{e}") }
+    if is_timetable { fail Failure.bad_input("--out would overwrite a timetable") }
   }
 
   picture = chart.svg(timetable, findings.about(timetable), view_for(options))

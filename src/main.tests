@@ -67,10 +67,8 @@ test "chart shows the times that are asked for" with scenarios {
 
 test "chart never overwrites the timetable, and says if it can't save" with scenarios {
   with_tool(() => {
-    expect run_command("chart in -o ./in") == CommandResult {
-      exit_code: 2,
-      stderr: "train-graph: --out would overwrite the timetable\n",
-    }
+    expect run_command("chart in -o ./in")
+      == CommandResult { exit_code: 2, stderr: "train-graph: --out would overwrite a timetable\n" }
 
     expect read_file("in") == one_train
     expect run_command("chart in -o missing/out.svg").exit_code == 3
