@@ -68,6 +68,10 @@ test "a file from Windows is read" {
   expect parse("\u{feff}" + line.replace("\n", "\r\n")) == parse(line)
 }
 
+test "a passing track that's commented out without a space isn't counted" {
+  expect refusal(line + "station 50 Elm #was passing 1").starts_with("5: ")
+}
+
 test "what's missing is named" {
   expect refusal("") == "0: there's no headway, such as `headway 3m`"
   expect refusal("headway 1s\nstation 0 A") == "0: a line needs at least two stations"
