@@ -72,6 +72,26 @@ test "a passing track that's commented out without a space isn't counted" {
   expect refusal(line + "station 50 Elm #was passing 1").starts_with("5: ")
 }
 
+test "however a comment is spaced, it changes nothing or its line is refused" {
+  plain = line + "station 50 Elm\ntitle A line\ntrain 1\n06:00 Ash\n06:10 Cedar\n"
+  var rows = plain.lines().map(row => "{row}")
+  at = each(0..rows.size)
+  rows[at] += each(" # ", " #", "# ", "#", " ## ", "\t#\t")
+    + each("", "passing 1", "was passing 1", "see #2")
+  commented = parse(rows.join("\n")) catch mistake {
+    expect mistake.line == at + 1 and not rows[at].contains(" # ")
+    return
+  }
+
+  expect commented == parse(plain)
+}
+
+test "a # before a digit is part of a name" {
+  read_in = parse(line + "station 50 Yard #2 passing 1\ntrain #7\n06:00 Ash\n06:30 Yard #2 # Late.")
+  expect read_in.stations[3] == Station { name: "Yard #2", metres: 50_000, passing_tracks: 1 }
+  expect read_in.trains[0].number == "#7"
+}
+
 test "what's missing is named" {
   expect refusal("") == "0: there's no headway, such as `headway 3m`"
   expect refusal("headway 1s\nstation 0 A") == "0: a line needs at least two stations"
