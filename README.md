@@ -47,6 +47,8 @@ The exit code is 1 if `check` finds a conflict, 2 for a mistake in the timetable
   dashed at the first time that fits, from its written departure on.
 - `clearance 1m` sets how long a station's track stays taken after a train leaves. Without that line,
   it's the headway.
+- A `#` starts a comment at the start of a line, or when it stands alone. Before a digit it's part of
+  a name, as in `Yard #2`. Anywhere else it's refused.
 
 ## What's a conflict
 

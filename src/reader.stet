@@ -64,10 +64,19 @@ fn words_before_comment(line: Str) -> List<Str> {
   words
 }
 
+// A # that isn't before a digit may have been meant to start a comment.
+fn has_stray_hash(word: Str) -> Bool {
+  word.split('#').list()[1..].any(after => after.is_empty() or not after[0].is_digit())
+}
+
 fn Reader.mistake(self, message: Str) -> Mistake { Mistake { line: @line, message } }
 
 fn Reader.read_line(edit self, words: [Str]) {
   keyword = words.first() else return
+  if words.first_where(has_stray_hash) is some(word) {
+    fail @mistake("if `{word}` starts a comment, the # needs a space on each side")
+  }
+
   if keyword[0].is_digit() { return @read_call(words) }
 
   @finish_train()

@@ -69,7 +69,8 @@ test "a file from Windows is read" {
 }
 
 test "a passing track that's commented out without a space isn't counted" {
-  expect refusal(line + "station 50 Elm #was passing 1").starts_with("5: ")
+  expect refusal(line + "station 50 Elm #was passing 1")
+    == "5: if `#was` starts a comment, the # needs a space on each side"
 }
 
 test "however a comment is spaced, it changes nothing or its line is refused" {
