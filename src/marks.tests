@@ -33,6 +33,14 @@ test "an overtake at a station with no passing track is called one" {
   ) == ["06:03:00 overtake at Cedar: B overtakes A with no passing track"]
 }
 
+test "an overtake is called one if the trains arrive or leave in the same second" {
+  // The slow train passes Cedar with the fast one, leaves with it, or arrives with it.
+  slow = "train A; 23:45 Birch; {each("00:00", "23:55 00:00", "00:00 00:05")} Cedar; 00:20 Dale;"
+  marks = marks_among(slow + "train B; 23:50 Birch; 00:10 Dale")
+  expect marks.size == 1 and marks[0].starts_with("00:00:00 overtake at Cedar: ")
+  expect marks[0].contains("B overtakes A with no passing track")
+}
+
 test "a train with no track is told when there'll be one" {
   expect marks_among("train A; 05:45 Birch; 06:00 06:06 Cedar; train B; 05:53 Birch; 06:08 Cedar")
     == ["06:08:00 no_track at Cedar: B finds no free track until A is clear at 06:09:00"]
