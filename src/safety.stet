@@ -90,6 +90,45 @@ pub spec fn passes_through(stay: Stay, other: Stay, stations: [Station]) -> Bool
     and leaves < end_of(other.arrives, other.leaves)
 }
 
+// No overtake falls between `gets_ahead` and `passes_through`. If a train leaves one station behind
+// another and is ahead of it two stations on, with no passing track between, one of them says so.
+pub proof fn no_overtake_goes_unseen(
+  timetable: Timetable,
+  one: Size,
+  other: Size,
+  at: Size,
+  other_at: Size,
+) {
+  require one < timetable.trains.size and other < timetable.trains.size and one != other
+  require 0 < at < timetable.trains[one].calls.size - 1
+  require 0 < other_at < timetable.trains[other].calls.size - 1
+
+  spec fast = timetable.trains[one]
+  spec slow = timetable.trains[other]
+  spec lag = end_of(slow.calls[other_at - 1].leaves, fast.calls[at - 1].leaves)
+    - slow.calls[other_at - 1].leaves
+
+  claim if fast.direction == slow.direction
+      and fast.calls[at].station == slow.calls[other_at].station
+      and timetable.stations[fast.calls[at].station].passing_tracks == 0
+      and lag > 0
+      and lag + time_across(fast, at) < time_across(slow, other_at) {
+    gets_ahead(fast.legs(one)[at - 1], slow.legs(other)[other_at - 1])
+      or passes_through(fast.stays(one)[at], slow.stays(other)[other_at], timetable.stations)
+      or gets_ahead(fast.legs(one)[at], slow.legs(other)[other_at])
+  }
+}
+
+// How long the train takes from leaving the station before this call to reaching the one after it.
+spec fn time_across(train: Train, at: Int) -> Int {
+  before = train.calls.get(at - 1) else return 0
+  here = train.calls.get(at) else return 0
+  after = train.calls.get(at + 1) else return 0
+  (end_of(before.leaves, here.arrives) - before.leaves)
+    + (end_of(here.arrives, here.leaves) - here.arrives)
+    + (end_of(here.leaves, after.arrives) - here.leaves)
+}
+
 // Whether all trains on a track stay a headway apart, on any two days, and each has a track at each
 // station.
 pub spec fn is_safe(traffic: Traffic) -> Bool {
