@@ -22,7 +22,7 @@
    such departure is shaded.
 6. A mistake in the timetable is refused with its line number, and never drawn as something else.
 7. No conflict is lost on its way to the circles or the exit code, and an impossible overtake is
-   always shown as one.
+   always shown as one, unless the two trains run a whole stretch in the very same seconds.
 8. A train has a time at every station on its run, in one direction, and at least a second apart.
 9. The extra is drawn at the first departure that fits, with its own running and stopping times.
 
@@ -34,6 +34,8 @@
 - A train takes a track at its first and last stations too, for the times that are written and the
   clearance after them. The headway applies to its leaving the first and arriving at the last.
 - A train that's too close to several others is named with the one just ahead of it.
+- Of two trains that reach a station in the same second, the one that left the last station later was
+  behind. Of two that leave in the same second, the one that reaches the next station first is ahead.
 - A train with no free track is told when enough of the trains that are there will be clear to free
   one. It isn't told of it if it's too close behind a train that doesn't stop there, the station has
   no passing track, and keeping the headway would mend both.

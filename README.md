@@ -74,8 +74,10 @@ src/safety.stet and src/meaning.stet define the terms.
   of it, and a train with no track with one that's in its way.
 - **The marks,** which are the numbered conflicts. Each conflict that's found has a mark at its place
   and second, and no mark is made up. An impossible overtake is always marked as one, between
-  stations or at a station with no passing track. The one conflict that can be called something else
-  is a missing track, which is left as "too close" where keeping the headway would mend both.
+  stations or at a station with no passing track, even if the trains are there in the same second.
+  Two conflicts can be called something else. Trains that change order by running a whole stretch in
+  the very same seconds are marked at both its ends, but not as an overtake. And a missing track is
+  left as "too close" where keeping the headway would mend both.
 - **The circles.** A mark gets a circle with its number wherever the chart shows its time, and
   nothing else gets one.
 - **The exit code.** If `check` can read the timetable and print its report, it exits with 0 exactly

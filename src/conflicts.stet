@@ -322,10 +322,18 @@ fn no_track_for(
   NoTrack { stay, holder: holders[holders.size - 1 - passing_tracks], overtaken }
 }
 
-// Whether the train would be gone before one that was there first.
+// Whether the train would be gone before one that was there first. A tie is settled by the next
+// stretch of track on that side.
 fn passes(stay: Stay, other: Stay) -> Bool {
   lag = clock.elapsed(other.arrives, stay.arrives)
-  lag > 0 and lag + stay.standing_time() < other.standing_time()
+  lead = other.standing_time() - lag - stay.standing_time()
+  was_behind = lag > 0 or is_quicker(stay.run_in, other.run_in)
+  gets_ahead = lead > 0 or lead == 0 and is_quicker(stay.run_out, other.run_out)
+  was_behind and gets_ahead
+}
+
+fn is_quicker(run: Int?, other: Int?) -> Bool {
+  (run, other) is (some(seconds), some(other_seconds)) and seconds < other_seconds
 }
 
 // Returns how much longer the train keeps its track, which is 0 or less if it has none at `time`.

@@ -41,6 +41,28 @@ test "an overtake is called one if the trains arrive or leave in the same second
   expect marks[0].contains("B overtakes A with no passing track")
 }
 
+test "a train that only draws level at a station doesn't overtake" {
+  // B catches A up and falls back, is caught up by it and pulls away, or starts or ends beside it.
+  fast = each(
+    "23:50 Birch; 00:00 Cedar; 00:30 Dale",
+    "23:40 Birch; 00:00 Cedar; 00:10 Dale",
+    "00:00 Cedar; 00:10 Dale",
+    "23:50 Birch; 00:00 Cedar",
+  )
+  marks = marks_among("train A; 23:45 Birch; 00:00 Cedar; 00:20 Dale; train B;" + fast)
+  expect marks.size == 1 and not marks[0].contains("overtake")
+}
+
+test "trains that change order by running a stretch side by side are marked at both its ends" {
+  marks = marks_among("""
+    station 120 Elm; station 150 Fir
+    train A; 05:45 Cedar; 06:00 Dale; 06:10 Elm; 06:25 Fir
+    train B; 05:50 Cedar; 06:00 Dale; 06:10 Elm; 06:20 Fir
+    """)
+  expect marks.map(mark => mark.cut_text(": ").0)
+    == ["06:00:00 no_track at Dale", "06:10:00 no_track at Elm"]
+}
+
 test "a train with no track is told when there'll be one" {
   expect marks_among("train A; 05:45 Birch; 06:00 06:06 Cedar; train B; 05:53 Birch; 06:08 Cedar")
     == ["06:08:00 no_track at Cedar: B finds no free track until A is clear at 06:09:00"]

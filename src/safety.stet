@@ -79,15 +79,22 @@ pub spec fn finds_no_track(stay: Stay, stays: [Stay], stations: [Station], clear
       > station.passing_tracks
 }
 
-// Whether the train comes after the other and goes before it, where there's no passing track.
+// Whether the train comes after the other and goes before it, where there's no passing track. Of
+// two that arrive in the same second, the quicker was behind. Of two that leave, it gets ahead.
 pub spec fn passes_through(stay: Stay, other: Stay, stations: [Station]) -> Bool {
   arrives = end_of(other.arrives, stay.arrives)
   leaves = arrives + end_of(stay.arrives, stay.leaves) - stay.arrives
+  other_leaves = end_of(other.arrives, other.leaves)
   other.place == stay.place
     and other.train != stay.train
     and stations.get(stay.place.station)?.passing_tracks == 0
-    and other.arrives < arrives
-    and leaves < end_of(other.arrives, other.leaves)
+    and (other.arrives < arrives or takes_less(stay.run_in, other.run_in))
+    and (leaves < other_leaves
+      or leaves == other_leaves and takes_less(stay.run_out, other.run_out))
+}
+
+spec fn takes_less(first: Int?, second: Int?) -> Bool {
+  first is some(seconds) and second is some(other_seconds) and seconds < other_seconds
 }
 
 // No overtake falls between `gets_ahead` and `passes_through`. If a train leaves one station behind

@@ -192,8 +192,16 @@ pub fn Timetable.legs(self) -> List<Leg> {
   legs
 }
 
-// A train's time at a station, however short. `train` is as in a Leg.
-pub data Stay { train: Size, place: Place, arrives: Time, leaves: Time }
+// A train's time at a station, however short. `train` is as in a Leg. `run_in` and `run_out` are
+// the running times of the legs on each side, which are none at the ends of its run.
+pub data Stay {
+  train: Size,
+  place: Place,
+  arrives: Time,
+  leaves: Time,
+  run_in: Int?,
+  run_out: Int?,
+}
 
 pub fn Stay.standing_time(self) -> Int { clock.elapsed(@arrives, @leaves) }
 
@@ -207,14 +215,26 @@ pub fn Train.stays(self, train: Size) -> List<Stay> {
       and stay.place == Place { station: @calls[at].station, direction: @direction }
       and stay.arrives == @calls[at].arrives
       and stay.leaves == @calls[at].leaves
+      and stay.run_in == @running_time_from(at - 1)
+      and stay.run_out == @running_time_from(at)
   }
 
-  @calls.map(call => Stay {
+  List.filled_by(@calls.size, at => Stay {
     train,
-    place: Place { station: call.station, direction: @direction },
-    arrives: call.arrives,
-    leaves: call.leaves,
+    place: Place { station: @calls[at].station, direction: @direction },
+    arrives: @calls[at].arrives,
+    leaves: @calls[at].leaves,
+    run_in: @running_time_from(at - 1),
+    run_out: @running_time_from(at),
   })
+}
+
+fn Train.running_time_from(self, at: Int) -> Int? {
+  if 0 <= at < @calls.size - 1 {
+    clock.elapsed(@calls[at].leaves, @calls[at + 1].arrives)
+  } else {
+    none
+  }
 }
 
 // Returns the stays of every train but the extra.

@@ -112,24 +112,36 @@ def too_close(line, name, gap):
     return f"{when} {name}, {length_text(line.headway - gap)} short of the headway"
 
 
+def passes_at(station, train, other):
+    """Whether `train` is behind on its way into the station, and ahead on its way out."""
+    there = {call.station: call for call in other}
+    lags = {
+        call.station: (call.arrives - its.arrives, call.leaves - its.leaves)
+        for call in train
+        if (its := there.get(call.station))
+    }
+    step = 1 if is_down(train) else -1
+    coming = lags[station][0] or lags.get(station - step, (0, 0))[1]
+    going = lags[station][1] or lags.get(station + step, (0, 0))[0]
+    return going < 0 < coming
+
+
 def said_at_station(line, train, call, trains):
     present = [
-        (name, holder)
+        (name, run, holder)
         for name, other in trains.items()
-        for there in [calls_at(call.station, runs_near(line, train, [other]))]
-        for holder in holders(line, there, call.arrives)
+        for run in runs_near(line, train, [other])
+        for holder in holders(line, calls_at(call.station, [run]), call.arrives)
     ]
     spare = line.passing[call.station]
     if len(present) <= spare:
         return
     where = spot(train, call.arrives, call.station)
-    overtaken = [
-        name for name, other in present if other.arrives < call.arrives <= call.leaves < other.leaves
-    ]
+    overtaken = [name for name, run, _ in present if passes_at(call.station, train, run)]
     if spare == 0 and overtaken:
         yield from ((where, f"overtakes {name} with no passing track") for name in overtaken)
         return
-    clear = {name: holder.leaves + line.clearance for name, holder in present}
+    clear = {name: holder.leaves + line.clearance for name, _, holder in present}
     free_at = min(time for time in clear.values() if sum(t > time for t in clear.values()) <= spare)
     for name in clear:
         if clear[name] == free_at:
