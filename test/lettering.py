@@ -1,8 +1,10 @@
 #!/usr/bin/env python3
 """Measures a chart's words in its own font, and checks that they have room."""
 import os
+import random
 import re
 import subprocess
+from string import ascii_lowercase, ascii_uppercase
 from xml.etree import ElementTree
 
 # Helvetica Bold's widths from the space to the tilde, in thousandths of the font's size. Arial's are
@@ -37,5 +39,36 @@ def check(page):
         left, right = extent(page, text)
         assert 0 <= left and right <= float(page.get("width")), f"cut off: {text.text}"
 
+    key = [entry for entry in page.findall("g") if entry.get("transform")]
+    starts = [float(re.search(r"[\d.]+", entry.get("transform"))[0]) for entry in key]
+    for entry, start, limit in zip(key, starts, starts[1:] + [float(page.get("width"))]):
+        text = entry.find("text")
+        assert start + extent(page, text)[1] <= limit, f"no room in the key: {text.text}"
 
-check(chart("headway 3m\nstation 0 Aachen\nstation 60 MÖNCHENGLADBACH HAUPTBAHNHOF passing 1"))
+
+def random_timetable(rng):
+    letters = [letter for letter in WIDTHS if letter not in " #:"]
+    alphabet = rng.choice([letters, ascii_uppercase, ascii_lowercase, rng.choice(letters)])
+
+    def words(count):
+        return " ".join("".join(rng.choices(alphabet, k=rng.randint(1, 14))) for _ in range(count))
+
+    first, last = f"A{words(rng.randint(1, 3))}", f"B{words(rng.randint(1, 3))}"
+    return f"""
+        title {words(rng.randint(1, 12))}
+        headway 3m
+        station 0 {first} passing 1
+        station 60 {last}
+        train 1{words(1)} {words(2)}\n 06:00 {first}\n 06:30 {last}
+        train 2{words(1)} {words(3)}\n 06:01 {first}\n 06:29 {last}
+        extra X{words(1)}\n 06:00 {first}\n 06:30 {last}"""
+
+
+def main():
+    check(chart("headway 3m\nstation 0 Aachen\nstation 60 MÖNCHENGLADBACH HAUPTBAHNHOF passing 1"))
+    rng = random.Random(1)
+    for _ in range(200):
+        check(chart(random_timetable(rng), *rng.choice([[], ["--scale", "1"]])))
+
+
+main()
