@@ -100,7 +100,7 @@ are only tested:
 
 test/model.py runs the built program on 300 random timetables, some with stations left out or with
 runs of over a day. It reads back each report, and the chart in four views, and compares them with a
-separate model. It needs python3.
+separate model. test/lettering.py checks that names have room on the page. Both need python3.
 
 It isn't proved that the program never stops on a bug: indexes and arithmetic are checked as it runs.
 

@@ -5,6 +5,7 @@ import ./frame { px, text_width }
 
 pub const margin = 24.0
 
+const font_size = 12.0  // This is set in style.html.
 const line_height = 18.0
 
 // `sample` is drawn in a box that's 22 pixels wide, with its left middle at the origin.
@@ -19,7 +20,7 @@ pub fn draw_key(entries: [KeyEntry]) -> (List<Html>, F64) {
     parts.push(
       "<g transform='translate({px(x)} 78)'>{entry.sample}<text x='28' y='4'>{entry.words}</text></g>\n"
     )
-    x += 42.0 + text_width(entry.words, 11.0)
+    x += 42.0 + text_width(entry.words, font_size)
   }
 
   (parts, x)
@@ -33,7 +34,8 @@ pub fn draw_notes(sections: [Section], top: F64, page_width: F64) -> (List<Html>
     y += line_height
     parts.push("<text class='strong' x='{px(margin)}' y='{px(y)}'>{section.heading}</text>\n")
     for line in section.lines {
-      rows = wrapping.at_spaces(line, page_width - 3.0 * margin, words => text_width(words, 11.0))
+      rows =
+        wrapping.at_spaces(line, page_width - 3.0 * margin, words => text_width(words, font_size))
       for at, row in rows {
         y += line_height
         x = if at == 0 { margin } else { margin + 14.0 }

@@ -1,6 +1,5 @@
 // Where times and distances fall on the page. Here a time is a count of seconds from the plot's
 // left edge, so it doesn't go round at midnight, and may be off either side.
-import unicode
 import ./clock { Time, day, minute }
 import ./spans { Span }
 import ./timetable { Station, Train }
@@ -45,7 +44,15 @@ pub fn Frame.new(stations: [Station], shown: Span, scale: Scale?) -> Frame {
 
 // An SVG can't measure its own text, so this is a generous estimate.
 pub fn text_width(text: Str, font_size: F64) -> F64 {
-  F64(unicode.display_width(text)) * font_size * 0.6
+  text.char_list().sum(letter => letter_width(letter)) * font_size
+}
+
+// The most that a letter takes in bold type, as a share of the font's size.
+table letter_width(letter: Char) -> F64 {
+  'M' or 'W' or 'm' or 'w' or '%' or '@' => 1.0
+  'A'..='Z' or '&'                       => 0.78
+  ' '..='~'                              => 0.62
+  else                                   => 1.0
 }
 
 pub fn Frame.right(self) -> F64 { @left + @width }
