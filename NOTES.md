@@ -10,6 +10,10 @@
   of its direction's tracks, even a train that doesn't stop.
 - **Does the timetable repeat?** We take it that every train runs every day, the extra one too. That's
   what puts 23:59 and 00:01 two minutes apart.
+- **Can a train overtake at its first or last station?** We say so, if it comes after another and is
+  gone before it, even at the end of the line. It could be called "no free track" instead.
+- **Can trains overtake by running side by side?** If two run a whole stretch in the very same seconds
+  and come out in the other order, both its ends are circled, but neither as an overtake.
 
 ## Rules that must always hold
 1. A train that runs less than the headway behind another is flagged, to the whole second, and across
@@ -38,11 +42,12 @@
   behind. Of two that leave in the same second, the one that reaches the next station first is ahead.
 - A train with no free track is told when enough of the trains that are there will be clear to free
   one. It isn't told of it if it's too close behind a train that doesn't stop there, the station has
-  no passing track, and keeping the headway would mend both.
+  no passing track, and keeping the headway would mend both. Of two in the same second, one is told.
 - Conflicts at the same place, in the same direction and second, share a circle and count as one. The
   circle has the colour of the most serious.
 - Conflicts are numbered from the end of the day's longest break in service, the same way in the chart
   and in `check`. The chart lists the first 40 that it shows, and counts the rest.
+- There are seven colours for classes, so the eighth class has the colour of the first.
 - Both ends of a window are times at which the extra can leave. Conflicts among the other trains don't
   close a window, unless the extra would be part of one.
 - `chart` exits with 0 even if there are conflicts, and refuses to save over any file that holds a
