@@ -1,19 +1,9 @@
 # Notes
 
 ## Open questions about the spec
-- **Which trains are on "the same track"?** We take the line to be double track, with one track for
-  each direction. Trains that run in opposite directions never conflict. Single-track and four-track
-  sections can't be described.
-- **Does the headway hold on a station's own tracks?** We chose the safer reading: a track is free
-  one headway after a train has left it. A timetable can set another time with `clearance`.
-- **What is a passing track?** One more track at a station, for each direction. Any train may use any
-  of its direction's tracks, even a train that doesn't stop.
-- **Does the timetable repeat?** We take it that every train runs every day, the extra one too. That's
-  what puts 23:59 and 00:01 two minutes apart.
-- **Can a train overtake at its first or last station?** We say so, if it comes after another and is
-  gone before it, even at the end of the line. It could be called "no free track" instead.
-- **Can trains overtake by running side by side?** If two run a whole stretch in the very same seconds
-  and come out in the other order, both its ends are circled, but neither as an overtake.
+- **Should `path` show a name's control characters on a terminal?** `check` replaces them, and marks
+  that change the direction of text, with U+FFFD. A name that's changed can't be pasted back, so
+  `path` does that only on a terminal. In a file or a pipe, names are exactly as they were written.
 
 ## Rules that must always hold
 1. A train that runs less than the headway behind another is flagged, to the whole second, and across
@@ -22,15 +12,24 @@
 3. A train that finds every track of a station taken is flagged, so nobody overtakes where there's no
    passing track.
 4. Nothing is flagged that isn't a conflict.
-5. A departure is shaded only if the extra train conflicts with nothing along its whole run, and every
-   such departure is shaded.
+5. A departure is in a window, and shaded, if and only if waits within the allowance let the extra
+   conflict with nothing along its whole run, to the second and across midnight.
 6. A mistake in the timetable is refused with its line number, and never drawn as something else.
 7. No conflict is lost on its way to the circles or the exit code, and an impossible overtake is
    always shown as one, unless the two trains run a whole stretch in the very same seconds.
 8. A train has a time at every station on its run, in one direction, and at least a second apart.
-9. The extra is drawn at the first departure that fits, with its own running and stopping times.
+9. The extra is drawn and printed at the first departure that fits. Its run keeps the running times,
+   shortens no stop, waits only at stops and stays within the allowance. No run that fits from that
+   departure leaves any stop sooner, or arrives sooner.
+10. What `path` prints, pasted in place of the extra, is accepted and adds no conflict.
+11. A window is shaded along the runs that its departures take and nowhere else, so no band lies
+    across an overtaking train between stations.
 
 ## Other rules
+- Single-track and four-track sections can't be described. Any train may use any of its direction's
+  tracks at a station, even a train that doesn't stop.
+- A train that comes after another and is gone before it overtakes it, even at its first or last
+  station, and even at the end of the line.
 - Times have no dates, so a stop, or a run between two listed stations, has to be under 12 hours. A
   longer one is refused as a time that goes backward. A headway or a clearance is from 1s to 12h.
 - A passing time is rounded to the nearest second, and half a second is rounded up.
@@ -50,5 +49,10 @@
 - There are seven colours for classes, so the eighth class has the colour of the first.
 - Both ends of a window are times at which the extra can leave. Conflicts among the other trains don't
   close a window, unless the extra would be part of one.
+- Blank lines and comments may come between `extra` and `wait`. An allowance is at least 1s.
+- A window's first departure with its least wait is counted from the window's start, even across
+  midnight. A window that lasts all day starts at 00:00:00.
+- `path` writes both times at a station whose name starts like a time, such as `1:2 Junction`, even if
+  they're the same. With one, the name would be read as the second.
 - `chart` exits with 0 even if there are conflicts, and refuses to save over any file that holds a
   timetable.
