@@ -2,15 +2,25 @@
 import unicode
 import ./clock { Time }
 import ./timetable {
-  Call, Direction, Kilometres, Margin, Station, Timetable, Train, are_in_order, are_on_line,
-  goes_forward, is_run, keep_to_line, leads_to,
+  Allowance, Call, Direction, Kilometres, Margin, Station, Timetable, Train, are_in_order,
+  are_on_line, goes_forward, is_run, keep_to_line, leads_to,
 }
 
 // `line` is none if something is missing from the timetable as a whole.
 pub data Mistake { line: Int?, message: Text }
 
+// A `wait` line, which can't be checked until the extra's stops have been read.
+data Wait { line: Int, allowance: Allowance }
+
 // A train whose calls are still being read.
-type Draft { line: Int, is_extra: Bool, number: Text, class: Text, calls: List<Call> = [] }
+type Draft {
+  line: Int,
+  is_extra: Bool,
+  number: Text,
+  class: Text,
+  wait: Wait? = none,
+  calls: List<Call> = [],
+}
   claim is_run(@calls, direction_so_far(@calls))
 
 // A train that has only one call so far may yet go either way.
@@ -27,8 +37,10 @@ type Reader {
   numbers: Set<Text> = Set(),
   trains: List<Train> = [],
   extra: Train? = none,
+  allowance: Allowance = 0,
   draft: Draft? = none,
 }
+  claim if @extra is some(train) { train.can_spend(@allowance) }
   claim are_in_order(@stations) and keep_to_line(@trains, @extra, @stations.size)
   claim if @draft is some(draft) { are_on_line(draft.calls, @stations.size) }
 
@@ -53,6 +65,7 @@ pub fn parse(text: Str) -> Timetable {
     stations: reader.stations,
     trains: reader.trains,
     extra: reader.extra,
+    allowance: reader.allowance,
   )
 }
 
@@ -78,6 +91,7 @@ fn Reader.read_line(edit self, words: [Str]) {
   }
 
   if keyword[0].is_digit() { return @read_call(words) }
+  if keyword == "wait" { return @read_wait(words[1..]) }
 
   @finish_train()
   rest = words[1..]
@@ -97,7 +111,7 @@ fn Reader.read_line(edit self, words: [Str]) {
   }
 }
 
-fn Reader.read_margin(self, name: Str, earlier: Margin?, words: [Str]) -> Margin {
+fn Reader.read_margin(self, name: Str, earlier: Int?, words: [Str]) -> Margin {
   if earlier is not none { fail @mistake("the {name} is given twice") }
   if words is [word]
       and clock.parse_length(word) is some(seconds)
@@ -143,14 +157,45 @@ fn Reader.start_train(edit self, words: [Str], is_extra: Bool) {
   @draft = Draft { line: @line, is_extra, number, class: words[1..].join(" ") }
 }
 
+fn Reader.read_wait(edit self, words: [Str]) {
+  if not (@draft is some(draft) and draft.is_extra and draft.calls.is_empty()) {
+    fail @mistake("a `wait` has to come next after the `extra` line")
+  }
+
+  wait = Wait { line: @line, allowance: @read_margin("wait", @draft?.wait?.allowance, words) }
+  if edit @draft is some(extra) { extra.wait = wait }
+}
+
 fn Reader.finish_train(edit self) {
-  Draft { line, is_extra, number, class, calls } = @draft.take() else return
+  Draft { line, is_extra, number, class, wait, calls } = @draft.take() else return
   if calls.size < 2 {
     fail Mistake { line, message: "train {number} needs at least two stations" }
   }
 
   train = Train(number, class, direction_between(calls[0], calls[1]), calls)
-  if is_extra { @extra = train } else { @trains.push(train) }
+  if not is_extra { return @trains.push(train) }
+  if wait is some(given) { check_wait(given, train, @stations) }
+  @allowance = wait?.allowance else 0
+  @extra = train
+}
+
+fn check_wait(wait: Wait, extra: Train, stations: [Station]) {
+  claim if succeeds { extra.can_spend(wait.allowance) }
+
+  var has_stop = false
+  for at, call in extra.calls {
+    if not extra.stops_at(at) { continue }
+    has_stop = true
+    if call.standing_time() + wait.allowance >= clock.day / 2 {
+      message = "this wait could make the stop at {stations[call.station].name} 12 hours or more"
+      fail Mistake { line: wait.line, message }
+    }
+  }
+
+  if not has_stop {
+    message = "{extra.number} has no stop to wait at, between its first station and its last"
+    fail Mistake { line: wait.line, message }
+  }
 }
 
 fn direction_between(from: Call, to: Call) -> Direction {

@@ -134,3 +134,40 @@ test "a mistake in a train is refused with its line number" {
   expect refusal(line + "extra X\n06:00 Ash\n06:10 Cedar\nextra Y")
     == "8: there can be only one extra train"
 }
+
+const stopping = "06:00 Ash\n06:10 06:11 Birch Cross\n06:30 Cedar\n"
+
+test "a wait comes next after the extra, and is written like a headway" {
+  expect parse(line + "extra X\n" + stopping).allowance == 0
+  wait = each("wait 2m30s\n", "# Not too long.\n\n  wait 150s # At most.\n")
+  expect parse(line + "extra X\n" + wait + stopping + "train 1\n" + stopping).allowance == 150
+  expect refusal(line + "extra X\nwait {each("0s", "13h", "3", "3m 2s", "")}\n" + stopping)
+    == "6: expected a wait from 1s to 12h, such as 3m, 150s or 2m30s"
+  expect refusal(line + "extra X\nwait 1m\nwait 1m\n" + stopping) == "7: the wait is given twice"
+}
+
+test "a wait anywhere else is refused with its own line number" {
+  var rows = (line + "train 1\n" + stopping + "extra X\n" + stopping).lines().map(row => "{row}")
+  at = each(0..=rows.size)
+  is_in_place = at > 0 and rows[at - 1] == "extra X"
+  rows.insert(at, "wait 5m")
+  expect refusal(rows.join("\n"))
+    == if is_in_place {
+      "accepted"
+    } else {
+      "{at + 1}: a `wait` has to come next after the `extra` line"
+    }
+}
+
+test "a wait needs a stop, and standing at either end isn't one" {
+  middle = each("", "06:10 Birch Cross\n", "06:10 06:10 Birch Cross\n")
+  expect refusal(line + "extra X\nwait 5m\n05:50 06:00 Ash\n{middle}06:30 06:40 Cedar")
+    == "6: X has no stop to wait at, between its first station and its last"
+}
+
+test "a wait can make a stop last until just under 12 hours" {
+  calls = "20:00 06:00 Ash\n06:10 06:11 Birch Cross\n06:30 16:30 Cedar"
+  expect refusal(line + "extra X\nwait 11h58m59s\n" + calls) == "accepted"
+  expect refusal(line + "extra X\nwait 11h59m\n" + calls)
+    == "6: this wait could make the stop at Birch Cross 12 hours or more"
+}

@@ -5,6 +5,9 @@ import ./spans { Span }
 // A headway or a clearance, in seconds. Trains repeat daily, so none can be over 12 hours apart.
 pub type Margin = Int where 1 <= it <= clock.day / 2
 
+// How many seconds the extra may wait in all, beyond the stops that it's written with.
+pub type Allowance = Int where 0 <= it <= clock.day / 2
+
 pub type Kilometres = Decimal(3)
 
 pub fn kilometres_text(metres: Int) -> Text {
@@ -22,6 +25,8 @@ pub table Direction | step: Int {
 
 // A train that doesn't stop at the station arrives and leaves in the same second.
 pub data Call { station: Size, arrives: Time, leaves: Time }
+
+pub fn Call.standing_time(self) -> Int { clock.elapsed(@arrives, @leaves) }
 
 // Times have no dates, so a step of half a day or more can't be told from a step backward.
 pub spec fn goes_forward(from: Time, to: Time) -> Bool { clock.elapsed(from, to) < clock.day / 2 }
@@ -65,6 +70,18 @@ pub fn Train.new(number: Str, class: Str, direction: Direction, take calls: List
   Train { number, class, direction, calls }
 }
 
+// A stop is a station between the train's first and last, where it leaves later than it arrives.
+pub fn Train.stops_at(self, at: Int) -> Bool {
+  0 < at < @calls.size - 1 and @calls[at].leaves != @calls[at].arrives
+}
+
+// Whether each stop would still be under half a day, if the whole allowance were spent there.
+pub spec fn Train.can_spend(self, allowance: Int) -> Bool {
+  every at, call in @calls {
+    if @stops_at(at) { call.standing_time() + allowance < clock.day / 2 }
+  }
+}
+
 pub type Timetable {
   pub readonly title: Text,
   pub readonly headway: Margin,
@@ -73,7 +90,9 @@ pub type Timetable {
   pub readonly stations: List<Station>,
   pub readonly trains: List<Train>,
   pub readonly extra: Train?,
+  pub readonly allowance: Allowance,
 }
+  claim if @extra is some(train) { train.can_spend(@allowance) }
   claim @stations.size >= 2 and are_in_order(@stations)
   claim keep_to_line(@trains, @extra, @stations.size)
 
@@ -89,11 +108,13 @@ pub fn Timetable.new(
   take stations: List<Station>,
   take trains: List<Train>,
   take extra: Train?,
+  allowance: Allowance,
 ) -> Timetable {
   proved require stations.size >= 2 and are_in_order(stations)
   proved require keep_to_line(trains, extra, stations.size)
+  proved require if extra is some(train) { train.can_spend(allowance) }
 
-  Timetable { title, headway, clearance, stations, trains, extra }
+  Timetable { title, headway, clearance, stations, trains, extra, allowance }
 }
 
 // One direction's side of a station.
