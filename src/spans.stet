@@ -28,6 +28,35 @@ pub fn deeper_than(spans: [Span], limit: Int) -> List<Span> {
   runs(depths(spans).map(depth => depth > limit))
 }
 
+// Returns whether any span covers each second of the day.
+pub fn covered(spans: [Span]) -> List<Bool> { depths(spans).map(depth => depth > 0) }
+
+// `values` has one for each second of the day. Replaces those that the spans cover.
+pub fn fill(edit values: List<Int>, spans: [Span], value: Int) {
+  require values.size == day
+
+  for span in spans {
+    end = span.start + min(span.length, day)
+    for time in span.start..min(end, day) { values[time] = value }
+    for time in 0..end - day { values[time] = value }
+  }
+}
+
+// Returns how long it is from each second of the day to the next that's chosen, or a day if none
+// is.
+pub fn seconds_until(is_chosen: [Bool]) -> List<Int> {
+  require is_chosen.size == day
+
+  var until = List.filled(day, day)
+  var next = day + (is_chosen.find(true) else return until)
+  for time in reverse 0..day {
+    if is_chosen[time] { next = time }
+    until[time] = next - time
+  }
+
+  until
+}
+
 // Returns how many spans cover each second of the day.
 fn depths(spans: [Span]) -> List<Int> {
   claim result.size == day
