@@ -72,7 +72,7 @@ pub fn svg(timetable: Timetable, findings: Findings, view: View) -> Text {
 fn busy_hours(timetable: Timetable, findings: Findings) -> Span {
   step = 10 * clock.minute
   var running = timetable.trains.map(train => train.span())
-  if findings.room is some(room) { running.push((room.next_fit else room.extra).span()) }
+  if findings.room is some(room) { running.push((room.next_fit else room.runs.extra).span()) }
   busy = spans.around(running)
   start = (busy.start - clock.minute).floor_div(step) * step
   length = (busy.start + busy.length + clock.minute - start).round_up(step)

@@ -27,5 +27,6 @@ test "conflicts and windows are in order from the end of the longest break in se
     """))
   expect found.marks.map(mark => clock.minute_text(mark.spot.time)) == ["23:32", "00:12"]
   room = found.room else panic("the test has an extra")
-  expect room.windows.map(window => clock.minute_text(window.start)) == ["23:36", "23:53", "00:16"]
+  expect room.windows.map(window => clock.minute_text(window.departures.start))
+    == ["23:36", "23:53", "00:16"]
 }

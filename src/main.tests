@@ -106,3 +106,80 @@ test "a damaged timetable is refused or drawn, and never crashes" (position: u16
   expect report.text(timetable, found).contains("headway")
   expect chart.svg(timetable, found, View {}).ends_with("</svg>\n")
 }
+
+const three_stations = "headway 3m; station 0 Ash; station 30 Birch passing 1; station 60 Cedar;"
+const express = "train 101 Express; 06:10 Ash; 06:30 Cedar;"
+const stopping_calls = "06:00 Ash; 06:15 06:16 Birch; 06:31 Cedar"
+const two_up_trains = """
+  headway 3m; station 0 Ash; station 30 Birch passing 1; station 60 Cedar passing 1; station 90 Dale
+  train 201; 08:10 Dale; 08:40 Ash; train 203; 08:30 Dale; 09:00 Ash;
+  """
+const up_calls = "07:58 Dale; 08:15 08:16 Cedar; 08:36 08:37 Birch; 08:52 Ash"
+
+// A semicolon stands for a line break.
+fn run_on(command: Str, timetable: Str) -> CommandResult {
+  run_command(command, input: timetable.replace(";", "\n"))
+}
+
+test "check lists both kinds of window, and says how long the extra waits" with scenarios {
+  stdout = """
+    Train graph
+    1 train, headway 3m, no conflicts
+
+    Extra train X1 can leave Ash in 2 windows. It fits at 06:00:00, waiting 7m.
+      06:13:00 to 05:56:00
+      05:57:00 to 06:02:00  least wait 5m at 06:02:00
+
+    """
+  with_tool(() => {
+    expect run_on("check -", three_stations + express + "extra X1; wait 10m;" + stopping_calls)
+      == CommandResult { stdout }
+  })
+}
+
+test "the allowance is for all the stops together" with scenarios {
+  stdout = """
+    Train graph
+    2 trains, headway 3m, no conflicts
+
+    Extra train X3 can leave Dale in 3 windows. It doesn't fit at 07:58:00, and next fits at 08:13:00, waiting 12m.
+      08:13:00 to 08:20:00  least wait 5m at 08:20:00
+      08:33:00 to 07:43:00
+      07:43:01 to 07:49:00  least wait 5m at 07:49:00
+
+    """
+  with_tool(() => {
+    expect run_on("check -", two_up_trains + "extra X3; wait 12m;" + up_calls)
+      == CommandResult { stdout }
+  })
+}
+
+test "the extra can't wait on a track that another train needs" with scenarios {
+  timetable = three_stations + express + """
+    clearance 1m; train 701; 06:19 06:45 Birch; 07:00 Cedar; train 103; 07:10 Ash; 07:30 Cedar
+    extra X1; wait 20m; {stopping_calls}
+    """
+  stdout = """
+    Train graph
+    3 trains, headway 3m, no conflicts
+
+    Extra train X1 can leave Ash in 5 windows. It doesn't fit at 06:00:00, and next fits at 06:13:00.
+      06:13:00 to 06:26:00
+      06:26:01 to 06:31:59  least wait 1s at 06:31:59
+      06:32:00 to 06:56:00
+      06:56:01 to 07:02:00  least wait 5m at 07:02:00
+      07:13:00 to 05:56:00
+
+    """
+  with_tool(() => {
+    expect run_on("check -", timetable) == CommandResult { stdout }
+  })
+}
+
+test "a wait with no stop is a mistake" with scenarios {
+  extra = "extra X1; wait 10m; 06:00 Ash; 06:15 Birch; 06:31 Cedar"
+  with_tool(() => {
+    refused = run_on("check -", three_stations + express + extra)
+    expect refused.exit_code == 2 and refused.stdout == "" and refused.stderr.contains("input:9: ")
+  })
+}

@@ -4,7 +4,8 @@ import unicode
 import ./clock
 import ./findings { Findings, Room }
 import ./spans { Span }
-import ./timetable { Timetable }
+import ./timetable { Timetable, Train }
+import ./windows { Window }
 
 pub fn text(timetable: Timetable, findings: Findings) -> Text {
   var report = line(timetable.title) + line(summary(timetable, findings))
@@ -37,22 +38,36 @@ pub fn summary(timetable: Timetable, findings: Findings) -> Text {
 }
 
 pub fn room_summary(timetable: Timetable, room: Room) -> Text {
-  name = "Extra train {room.extra.number}"
-  origin = timetable.stations[room.extra.calls[0].station].name
-  next_fit = room.next_fit else return "{name} can't leave {origin} at any time of day."
-  wanted = clock.time_text(room.extra.departure())
-  verdict = if next_fit.departure() == room.extra.departure() {
-    "It fits at {wanted}."
+  extra = room.runs.extra
+  next_fit = room.next_fit else return no_room(timetable, extra)
+  wanted = clock.time_text(extra.departure())
+  verdict = if next_fit.departure() == extra.departure() {
+    "It fits at {wanted}"
   } else {
-    "It doesn't fit at {wanted}, and next fits at {clock.time_text(next_fit.departure())}."
+    "It doesn't fit at {wanted}, and next fits at {clock.time_text(next_fit.departure())}"
   }
 
-  "{name} can leave {origin} in {room.windows.size.with_noun("window", "windows")}. {verdict}"
+  wait = next_fit.span().length - extra.span().length
+  waiting = if wait > 0 { ", waiting {clock.length_text(wait)}" } else { "" }
+  count = room.windows.size.with_noun("window", "windows")
+  origin = timetable.stations[extra.calls[0].station].name
+  "Extra train {extra.number} can leave {origin} in {count}. {verdict}{waiting}."
+}
+
+fn no_room(timetable: Timetable, extra: Train) -> Text {
+  origin = timetable.stations[extra.calls[0].station].name
+  "Extra train {extra.number} can't leave {origin} at any time of day."
+}
+
+pub fn window_text(window: Window) -> Text {
+  times = departures_text(window.departures)
+  if not window.has_to_wait() { return times }
+  "{times}  least wait {clock.length_text(window.least_wait)} at {clock.time_text(window.least_at)}"
 }
 
 // Both ends of a window are times at which the extra can leave.
-pub fn window_text(window: Span) -> Text {
-  if window.length == clock.day { return "at any time" }
-  if window.length == 1 { return "{clock.time_text(window.start)} exactly" }
-  "{clock.time_text(window.start)} to {clock.time_text(window.last())}"
+pub fn departures_text(departures: Span) -> Text {
+  if departures.length == clock.day { return "at any time" }
+  if departures.length == 1 { return "{clock.time_text(departures.start)} exactly" }
+  "{clock.time_text(departures.start)} to {clock.time_text(departures.last())}"
 }

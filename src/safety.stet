@@ -1,6 +1,6 @@
 // What it means for trains to be safe, for the claims in other modules. These definitions lay the
 // days end to end, and so share none of the program's arithmetic on a clock that goes round.
-import ./clock { day }
+import ./clock { Time, day }
 import ./timetable { Leg, Margin, Place, Station, Stay, Timetable, Traffic, Train }
 
 // The second at which something ends, counted from the midnight before it starts.
@@ -181,52 +181,32 @@ pub spec fn stays_fit(stays: [Stay], delay: Int, traffic: Traffic) -> Bool {
   every stay in stays { stay_fits(stay, delay, traffic) }
 }
 
-// A train that fits `delay` seconds later still fits once its times have been rewritten that much
-// later, on the clock that goes round.
-pub proof fn fits_once_moved(
-  train: Train,
-  moved: Train,
-  delay: Int,
-  position: Size,
-  traffic: Traffic,
-) {
-  require -day < delay < day and moved.is_later_by(train, delay)
-  require legs_fit(train.legs(position), delay, traffic)
-    and stays_fit(train.stays(position), delay, traffic)
-  claim legs_fit(moved.legs(position), 0, traffic) and stays_fit(moved.stays(position), 0, traffic)
+// Whether the train fits from end to end with no waits, if it leaves at this time.
+pub spec fn fits_at(time: Time, train: Train, timetable: Timetable) -> Bool {
+  delay = time - train.departure()
+  legs_fit(train.legs(timetable.trains.size), delay, timetable.traffic())
+    and stays_fit(train.stays(timetable.trains.size), delay, timetable.traffic())
+}
 
-  prove every at, leg in moved.legs(position) {
-    leg_fits(leg, 0, traffic.legs, traffic.headway)
-  } by {
-    prove every other in traffic.legs {
-      if other.from == leg.from { clears(leg, 0, other, traffic.headway) }
-    } by {
-      clears_once_moved(train.legs(position)[at], leg, delay, other, traffic.headway)
-    }
-  }
+// Whether the extra may run like this, and then conflicts with nothing at the run's own times.
+pub spec fn is_possible(run: Train, allowance: Int, extra: Train, timetable: Timetable) -> Bool {
+  run.runs_like(extra, allowance) and fits_at(run.departure(), run, timetable)
+}
 
-  prove every at, stay in moved.stays(position) { stay_fits(stay, 0, traffic) } by {
-    stay_fits_once_moved(train.stays(position)[at], stay, delay, traffic)
+pub spec fn fits_waiting(time: Time, allowance: Int, extra: Train, timetable: Timetable) -> Bool {
+  any run: Train {
+    run.departure() == time and is_possible(run, allowance, extra, timetable)
   }
 }
 
-proof fn clears_once_moved(leg: Leg, moved: Leg, delay: Int, other: Leg, headway: Margin) {
-  require -day < delay < day and clears(leg, delay, other, headway)
-  require moved.leaves == (leg.leaves + delay).floor_mod(day)
-    and moved.arrives == (leg.arrives + delay).floor_mod(day)
-  claim clears(moved, 0, other, headway)
-
-  spec midnights = (leg.leaves + delay).floor_div(day)
-  prove every days: Int { keep_apart(other, moved, days * day, headway) } by {
-    if -3 <= days <= 3 {
-      prove keep_apart(other, leg, delay + (days - midnights) * day, headway)
+// Whether the run is possible, and no other from the same departure is ever ahead of it.
+pub spec fn is_earliest(run: Train, extra: Train, timetable: Timetable) -> Bool {
+  is_possible(run, timetable.allowance, extra, timetable) and every other: Train {
+    if other.departure() == run.departure()
+        and is_possible(other, timetable.allowance, extra, timetable) {
+      every at in 0..=extra.calls.size {
+        run.waited_before(at, extra) <= other.waited_before(at, extra)
+      }
     }
   }
-}
-
-proof fn stay_fits_once_moved(stay: Stay, moved: Stay, delay: Int, traffic: Traffic) {
-  require -day < delay < day and stay_fits(stay, delay, traffic) and moved.place == stay.place
-  require moved.arrives == (stay.arrives + delay).floor_mod(day)
-    and moved.leaves == (stay.leaves + delay).floor_mod(day)
-  claim stay_fits(moved, 0, traffic)
 }

@@ -5,6 +5,7 @@ import ./clock
 import ./findings { Room }
 import ./frame { Frame, Point, points_text, px }
 import ./report
+import ./spans { Span }
 
 // One day's showing of a window. The edges are the extra's lines at its first and last departure.
 // `middle` is its line halfway through the departures that are on the plot, if any are.
@@ -20,7 +21,7 @@ pub data Band {
 pub const colour = "#178a4a"
 
 pub fn in_frame(room: Room, frame: Frame) -> List<Band> {
-  extra = room.extra
+  extra = room.runs.extra
   origin = extra.calls[0]
   y = frame.y(frame.stations[origin.station].metres)
 
@@ -29,8 +30,10 @@ pub fn in_frame(room: Room, frame: Frame) -> List<Band> {
   run_length = extra.span().length - 1
   var bands = List<Band>()
   for window in room.windows {
-    for first in frame.showings(clock.after(window.start, -lead), window.length - 1 + run_length) {
-      last = first + window.length - 1
+    if window.has_to_wait() { continue }
+    Span { start, length } = window.departures
+    for first in frame.showings(clock.after(start, -lead), length - 1 + run_length) {
+      last = first + length - 1
       (shown_from, shown_to) = (max(first, 0), min(last, frame.shown.length))
       bands.push(Band {
         words: report.window_text(window),

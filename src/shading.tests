@@ -1,6 +1,5 @@
 import ./findings
 import ./samples
-import ./spans { Span }
 
 // One pixel is a second across and a kilometre down, from 06:00 at Ash.
 fn bands_among(trains: Str) -> List<Band> {

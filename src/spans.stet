@@ -83,7 +83,7 @@ fn count_up(edit counts: List<Int>, from: Size, to: Int) {
 }
 
 // Returns each unbroken run of chosen seconds, in order of its start.
-fn runs(is_chosen: [Bool]) -> List<Span> {
+pub fn runs(is_chosen: [Bool]) -> List<Span> {
   require is_chosen.size == day
   claim every time in 0..day { cover(result, time) == is_chosen[time] }
 

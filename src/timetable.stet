@@ -139,39 +139,44 @@ pub fn Train.span(self) -> Span {
   Span { start: @calls[0].arrives, length: standing + running + 1 }
 }
 
-// Whether it's the same train, with the same running and stopping times.
-pub spec fn Train.runs_like(self, other: Train) -> Bool {
-  @number == other.number
-    and @direction == other.direction
-    and @calls.size == other.calls.size
+// Returns how much longer this run stands at a call than the train that's written.
+pub fn Train.wait_at(self, at: Size, written: Train) -> Int {
+  @calls[at].standing_time() - written.calls[at].standing_time()
+}
+
+// How long this run has waited in all when it reaches a call.
+pub spec fn Train.waited_before(self, at: Int, written: Train) -> Int {
+  if not (0 < at <= min(@calls.size, written.calls.size)) { return 0 }
+  @waited_before(at - 1, written) + @wait_at(at - 1, written)
+}
+
+// Whether it's the same train with the same running times, which shortens no stop, waits only at
+// its stops, and waits no more than the allowance in all.
+pub spec fn Train.runs_like(self, written: Train, allowance: Int) -> Bool {
+  @number == written.number
+    and @direction == written.direction
+    and @calls.size == written.calls.size
     and (every at, call in @calls {
-      call.station == other.calls[at].station
-        and clock.elapsed(call.arrives, call.leaves)
-          == clock.elapsed(other.calls[at].arrives, other.calls[at].leaves)
+      call.station == written.calls[at].station
+        and @wait_at(at, written) >= 0
+        and (@wait_at(at, written) == 0 or written.stops_at(at))
     })
-    and every at in 1..@calls.size {
+    and (every at in 1..@calls.size {
       clock.elapsed(@calls[at - 1].leaves, @calls[at].arrives)
-        == clock.elapsed(other.calls[at - 1].leaves, other.calls[at].arrives)
-    }
+        == clock.elapsed(written.calls[at - 1].leaves, written.calls[at].arrives)
+    })
+    and @waited_before(@calls.size, written) <= allowance
 }
 
-pub spec fn Train.is_later_by(self, other: Train, delay: Int) -> Bool {
-  @direction == other.direction and @calls.size == other.calls.size and every at, call in @calls {
-    call.station == other.calls[at].station
-      and call.arrives == (other.calls[at].arrives + delay).floor_mod(clock.day)
-      and call.leaves == (other.calls[at].leaves + delay).floor_mod(clock.day)
-  }
-}
-
-pub fn Train.departing_at(self, time: Time) -> Train {
-  claim result.departure() == time and result.runs_like(self)
-  claim result.is_later_by(self, time - @departure())
+// `waited` is how long it has waited in all as it reaches each call, and as it leaves the last.
+pub fn Train.departing_at(self, time: Time, waited: [Int]) -> Train {
+  claim result.departure() == time and result.runs_like(self, waited[@calls.size])
 
   delay = time - @departure()
-  calls = @calls.map(call => Call {
-    ..call,
-    arrives: clock.after(call.arrives, delay),
-    leaves: clock.after(call.leaves, delay),
+  calls = List.filled_by(@calls.size, at => Call {
+    station: @calls[at].station,
+    arrives: clock.after(@calls[at].arrives, delay + waited[at]),
+    leaves: clock.after(@calls[at].leaves, delay + waited[at + 1]),
   })
 
   Train { ..self, calls }

@@ -1,41 +1,106 @@
 // Finds the times at which one more train could depart. Each train in its way rules out a span of
-// departures, and the windows are what's left of the day.
+// departures, and the windows are what's left of the day, or can be got round by waiting.
 import ./clock { Time, day }
 import ./safety
 import ./spans { Span, cover }
 import ./timetable { Leg, Margin, Place, Station, Stay, Timetable, Traffic, Train }
+import ./waiting { Plan, Stage }
 
-// The extra keeps the running and stopping times that it's written with.
-pub fn find(timetable: Timetable, extra: Train) -> List<Span> {
-  // A second is in a window exactly if the extra, leaving then, fits from end to end.
-  claim every time in 0..day {
-    spec delay = time - extra.calls[0].leaves
-    cover(result, time)
-      == (safety.legs_fit(extra.legs(timetable.trains.size), delay, timetable.traffic())
-        and safety.stays_fit(extra.stays(timetable.trains.size), delay, timetable.traffic()))
+// Either all of a window's departures have to wait, or none does and its least wait is 0.
+// `least_at` is the first of them that has the least wait.
+pub data Window { departures: Span, least_wait: Int, least_at: Time }
+
+pub fn Window.has_to_wait(self) -> Bool { @least_wait > 0 }
+
+// The windows have just the departures that fit, and each is true to its least wait.
+pub spec fn are_right(windows: [Window], extra: Train, timetable: Timetable) -> Bool {
+  (every time in 0..day {
+    (any window in windows { window.departures.covers(time) })
+      == safety.fits_waiting(time, timetable.allowance, extra, timetable)
+  }) and every window in windows { is_true(window, extra, timetable) }
+}
+
+spec fn is_true(window: Window, extra: Train, timetable: Timetable) -> Bool {
+  Window { departures, least_wait, least_at } = window
+  departures.covers(least_at)
+    and safety.fits_waiting(least_at, least_wait, extra, timetable)
+    and every time in 0..day {
+      is_sooner = clock.elapsed(departures.start, time) < clock.elapsed(departures.start, least_at)
+      if departures.covers(time) {
+        window.has_to_wait() == not safety.fits_at(time, extra, timetable)
+          and not safety.fits_waiting(time, least_wait - 1, extra, timetable)
+          and not (is_sooner and safety.fits_waiting(time, least_wait, extra, timetable))
+      }
+    }
+}
+
+// Whether it's the earliest run from the first departure that fits, or none if nothing does.
+pub spec fn is_first_fit(found: Train?, wanted: Time, extra: Train, timetable: Timetable) -> Bool {
+  (if found is some(run) { safety.is_earliest(run, extra, timetable) }) and every time in 0..day {
+    if safety.fits_waiting(time, timetable.allowance, extra, timetable) {
+      found is some(run) and clock.elapsed(wanted, run.departure()) <= clock.elapsed(wanted, time)
+    }
+  }
+}
+
+// The run that the extra takes from each departure that fits.
+pub type Runs { pub readonly extra: Train, pub readonly plan: Plan }
+
+pub fn Runs.new(timetable: Timetable, extra: Train) -> Runs {
+  Runs { extra, plan: Plan(stages_of(extra, timetable), timetable.allowance) }
+}
+
+pub fn Runs.from(self, departure: Time) -> Train {
+  @extra.departing_at(departure, @plan.waited(departure))
+}
+
+// Returns the run at the first departure that fits, from `wanted` on.
+pub fn Runs.first_from(self, wanted: Time) -> Train? {
+  for seconds in 0..day {
+    departure = clock.after(wanted, seconds)
+    if @plan.total_wait(departure) is not none { return @from(departure) }
   }
 
+  none
+}
+
+pub fn Runs.windows(self) -> List<Window> {
+  totals = List.filled_by(day, time => @plan.total_wait(time))
+  straight = spans.runs(totals.map(total => total == 0))
+  waiting = spans.runs(totals.map(total => total is some(seconds) and seconds > 0))
+  (straight + waiting).map(departures => window_of(departures, @plan))
+}
+
+fn window_of(departures: Span, plan: Plan) -> Window {
+  var least_at = departures.start
+  for seconds in 1..departures.length {
+    time = clock.after(departures.start, seconds)
+    if wait_from(time, plan) < wait_from(least_at, plan) { least_at = time }
+  }
+
+  Window { departures, least_wait: wait_from(least_at, plan), least_at }
+}
+
+fn wait_from(departure: Time, plan: Plan) -> Int {
+  plan.total_wait(departure) else panic("every departure in a window fits")
+}
+
+fn stages_of(extra: Train, timetable: Timetable) -> List<Stage> {
   traffic = timetable.traffic()
-  position = timetable.trains.size
-  on_the_line = ruled_out_on_the_line(extra.legs(position), extra.departure(), traffic)
-  at_stations = ruled_out_at_stations(extra.stays(position), extra.departure(), traffic)
-  spans.gaps(on_the_line + at_stations)
+  legs = extra.legs(timetable.trains.size)
+  stays = extra.stays(timetable.trains.size)
+  List.filled_by(stays.size, at => Stage {
+    may_wait: timetable.allowance > 0 and extra.stops_at(at),
+    no_track: ruled_out_at_station(stays[at], extra.departure(), traffic),
+    no_way_on: if legs.get(at) is some(leg) {
+      ruled_out_on_track(leg, extra.departure(), traffic.legs, traffic.headway)
+    } else {
+      []
+    },
+  })
 }
 
 // Here and below, `departure` is when the extra starts its run as it's written.
-fn ruled_out_on_the_line(extra: [Leg], departure: Time, traffic: Traffic) -> List<Span> {
-  claim every time in 0..day {
-    cover(result, time) == not safety.legs_fit(extra, time - departure, traffic)
-  }
-
-  var ruled_out = List<Span>()
-  for leg in extra {
-    ruled_out += ruled_out_on_track(leg, departure, traffic.legs, traffic.headway)
-  }
-
-  ruled_out
-}
-
 fn ruled_out_on_track(leg: Leg, departure: Time, legs: [Leg], headway: Margin) -> List<Span> {
   claim every time in 0..day {
     cover(result, time) == not safety.leg_fits(leg, time - departure, legs, headway)
@@ -74,17 +139,6 @@ fn ruled_out_by_leg(leg: Leg, departure: Time, other: Leg, headway: Margin) -> S
   }
 
   span
-}
-
-fn ruled_out_at_stations(extra: [Stay], departure: Time, traffic: Traffic) -> List<Span> {
-  claim every time in 0..day {
-    cover(result, time) == not safety.stays_fit(extra, time - departure, traffic)
-  }
-
-  var ruled_out = List<Span>()
-  for stay in extra { ruled_out += ruled_out_at_station(stay, departure, traffic) }
-
-  ruled_out
 }
 
 fn ruled_out_at_station(stay: Stay, departure: Time, traffic: Traffic) -> List<Span> {

@@ -1,12 +1,19 @@
 import ./conflicts
 import ./reader
-import ./samples { Plan, Rules }
+import ./samples { Rules }
+
+fn runs_in(timetable: Timetable) -> Runs {
+  Runs(timetable, timetable.extra else panic("the test has an extra"))
+}
 
 fn windows_among(trains: Str) -> Text {
-  timetable = samples.with_trains(trains)
-  find(timetable, timetable.extra else panic("the test has an extra"))
-    .map(window => "{clock.time_text(window.start)}-{clock.time_text(window.last())}")
-    .join(", ")
+  runs_in(samples.with_trains(trains)).windows().map(window_text).join(", ")
+}
+
+fn window_text(window: Window) -> Text {
+  times = "{clock.time_text(window.departures.start)}-{clock.time_text(window.departures.last())}"
+  if not window.has_to_wait() { return times }
+  "{times} ({clock.length_text(window.least_wait)} at {clock.time_text(window.least_at)})"
 }
 
 test "an empty line has room all day" {
@@ -48,13 +55,26 @@ test "trains in the other direction take no room" {
     == "00:00:00-23:59:59"
 }
 
+test "the extra can wait to be overtaken only where there's a passing track" {
+  train = "train A; 00:10 Ash; 00:40 Dale; extra X; wait 10m; 12:00 Ash;"
+  expect windows_among(train + "12:15 12:16 Birch; 12:46 Dale")
+    == "00:13:00-23:51:00, 23:57:00-00:02:00 (5m at 00:02:00)"
+  expect windows_among(train + "12:30 12:31 Cedar; 12:46 Dale") == "00:13:00-23:51:00"
+}
+
+test "an allowance of a second gains one departure" {
+  trains = "train A; 06:00 Birch; 06:10 Cedar; extra X; wait 1s; 12:00 Ash; 12:09 12:10 Birch;"
+  expect windows_among(trains + "12:20 Cedar")
+    == "05:53:00-05:47:00, 05:52:59-05:52:59 (1s at 05:52:59)"
+}
+
 fn is_free_of_conflicts(text: Str) -> Bool { conflicts.find(reader.parse(text)).is_empty() }
 
 // The two searches share no logic, so each is a check on the other.
 test "the extra can be added without a conflict exactly in its windows" (
   rules: Rules,
-  plans: List<Plan>,
-  extra: Plan,
+  plans: List<samples.Plan>,
+  extra: samples.Plan,
 ) {
   set_time_limit(120s)
   var text = samples.line_text(rules)
@@ -64,7 +84,7 @@ test "the extra can be added without a conflict exactly in its windows" (
   }
 
   timetable = reader.parse(text + "extra X\n" + samples.calls_text(extra, 1000))
-  windows = find(timetable, timetable.extra else panic("the test has an extra"))
+  windows = runs_in(timetable).windows().map(window => window.departures)
   var departures: List<Int> = [extra.start]
   for window in windows {
     departures.extend([window.start - 1, window.start, window.last(), window.last() + 1])
