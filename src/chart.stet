@@ -17,8 +17,9 @@ import ./timetable { Timetable, Train }
 pub data View { shown: Span? = none, scale: Scale? = none }
 
 const style: Html = embed "style.html"
+const waiting_style: Html = embed "waiting-style.html"
 
-// Reds are kept for conflicts, and green for the extra train.
+// Reds are kept for conflicts, and green and yellow for the extra train.
 const palette: List<Text> = [
   "#1f5fb4", "#2f3845", "#8046c0", "#96701a", "#0f8fae", "#7c8799", "#6b4635",
 ]
@@ -44,10 +45,12 @@ pub fn svg(timetable: Timetable, findings: Findings, view: View) -> Text {
   (notes, page_height) = captions.draw_notes(sections, frame.bottom() + 44.0, page_width)
   (width, height) = (px(page_width), px(page_height))
 
+  has_waits = findings.room is some(room) and room.windows.any(window => window.has_to_wait())
+  styles: List<Html> = if has_waits { [style, waiting_style] } else { [style] }
   page: Html = """
     <svg xmlns="http://www.w3.org/2000/svg" width="{width}" height="{height}" viewBox="0 0 {width} {height}">
     <title>{timetable.title}</title>
-    {style}<rect width="100%" height="100%" fill="#fff"/>
+    {styles}<rect width="100%" height="100%" fill="#fff"/>
     <clipPath id="plot"><rect x="{px(frame.left)}" y="0" width="{px(frame.width)}" height="{height}"/></clipPath>
     <text class="title" x="{px(margin)}" y="38">{timetable.title}</text>
     <text class="summary" x="{px(margin)}" y="58">{report.summary(timetable, findings)}</text>
@@ -111,7 +114,8 @@ fn draw_labels(runs: [Run], bands: [Band], circled: [Circle], frame: Frame) -> L
 
   for band in bands {
     middle = band.middle else continue
-    parts.push(draw_label(edit layout, middle, band.words, shading.colour, "times"))
+    words = report.departures_text(band.window.departures)
+    parts.push(draw_label(edit layout, middle, words, band.label_colour(), band.class("times")))
   }
 
   parts
@@ -150,10 +154,13 @@ fn key_entries(colours: Map<Text, Text>, findings: Findings) -> List<KeyEntry> {
   }
 
   if findings.room is some(room) and room.next_fit is some(extra) {
-    entries.push(KeyEntry {
-      sample: "<path class='window' d='M0 -6h14l8 12h-14z'/>",
-      words: "Room for {extra.number}",
-    })
+    if room.windows.any(window => not window.has_to_wait()) {
+      entries.push(band_key("window", "Room for {extra.number}"))
+    }
+
+    if room.windows.any(window => window.has_to_wait()) {
+      entries.push(band_key("window waiting", "Room for {extra.number} if it waits"))
+    }
 
     entries.push(KeyEntry {
       sample: "<path class='train extra' stroke='{shading.colour}' d='M0 0h22'/>",
@@ -165,4 +172,8 @@ fn key_entries(colours: Map<Text, Text>, findings: Findings) -> List<KeyEntry> {
     KeyEntry { sample: "<path class='passing' d='M0 0h22'/>", words: "Passing tracks" },
     KeyEntry { sample: "<path class='plain' d='M0 0h22'/>", words: "No passing track" },
   ]
+}
+
+fn band_key(class: Str, words: Str) -> KeyEntry {
+  KeyEntry { sample: "<path class='{class}' d='M0 -6h14l8 12h-14z'/>", words }
 }

@@ -87,3 +87,14 @@ test "an extra that never fits is neither shaded nor drawn" {
   expect not chart.contains("<polygon") and chart.count("<polyline") == 1
   expect chart.contains("leave Cedar at any time of day")
 }
+
+const stopping = "06:00 Ash; 06:15 06:16 Birch; 06:31 Cedar"
+
+test "windows with waits have a colour of their own, which the key names" {
+  express = "train A; 06:10 Ash; 06:30 Cedar; extra X;"
+  chart = chart_of(express + "wait 10m;" + stopping)
+  expect chart.count(`<polygon class="window waiting"`) == 1 and chart.contains(".window.waiting")
+  expect chart.contains(">Room for X<") and chart.contains(">Room for X if it waits<")
+  expect not chart_of(express + stopping).contains("wait")
+  expect chart_of(express + "wait 1s;" + stopping) == chart_of(express + stopping)
+}
