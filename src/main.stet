@@ -1,6 +1,7 @@
 // The command line. This is the only module that reads or writes anything.
 import cli
 import io
+import printf
 import system
 import ./chart { View }
 import ./clock { Time }
@@ -11,6 +12,7 @@ import ./report
 import ./safety
 import ./spans { Span }
 import ./timetable { Timetable }
+import ./windows { Runs }
 
 // Draws a rail timetable as a time and distance chart, with its conflicts and its room for one more
 // train.
@@ -18,6 +20,8 @@ type Command =
   | chart(timetable: cli.FileOrDash, ChartOptions)  // draw the chart as SVG
   // list the conflicts and windows; exit with 1 if there's a conflict
   | check(timetable: cli.FileOrDash)
+  // print the extra's run at the first time that fits; exit with 1 if none does
+  | path(timetable: cli.FileOrDash, PathOptions)
 
 data ChartOptions {
   out: cli.File?,     // save the chart here, and don't print it
@@ -26,6 +30,10 @@ data ChartOptions {
   scale: Scale?,      // pixels for each minute
 } where (from is none) == (to is none), "--from and --to go together"
 
+data PathOptions {
+  at: TimeOption?,  // look from this departure on, and not from the written one
+}
+
 data TimeOption { time: Time }
 
 Command is cli.Cli
@@ -33,6 +41,8 @@ Command is cli.Cli
 ChartOptions is cli.Cli {
   out as "-o --out FILE", from as "--from HH:MM", to as "--to HH:MM", scale as "--scale PIXELS"
 }
+
+PathOptions is cli.Cli { at as "--at HH:MM[:SS]" }
 
 TimeOption is Shown {
   fn text(self) -> Text { clock.time_text(@time) }
@@ -44,11 +54,15 @@ TimeOption is FromText {
 }
 
 // Each case holds the message for the user.
-type Failure = bad_input(Text) | write_failed(Text)
+type Failure = bad_input(Text) | write_failed(Text) | no_room(Text)
+
+fn name_of(file: cli.FileOrDash) -> Text {
+  if file.path() is none { "standard input" } else { file.text() }
+}
 
 fn load(file: cli.FileOrDash) -> Timetable {
   bytes = io.reader_or_stdin(file.path()).read_all() catch e { fail Failure.bad_input("{e}") }
-  name = if file.path() is none { "standard input" } else { file.text() }
+  name = name_of(file)
   text = bytes.utf8() else fail Failure.bad_input("{name}: this isn't UTF-8 text")
   reader.parse(text) catch mistake {
     at = if mistake.line is some(line) { "{name}:{line}" } else { "{name}" }
@@ -71,6 +85,23 @@ fn check(file: cli.FileOrDash) -> u8 {
   }
 
   if found.marks.is_empty() { 0 } else { 1 }
+}
+
+fn print_path(file: cli.FileOrDash, options: PathOptions) -> u8 {
+  timetable = load(file)
+  extra = timetable.extra
+    else fail Failure.bad_input("{name_of(file)}: there's no `extra` train to find a path for")
+  found = Runs(timetable, extra).first_from(options.at?.time else extra.departure())
+    else fail Failure.no_room(report.no_room(timetable, extra))
+  var lines = report.path_lines(found, extra, timetable)
+
+  // Names mustn't be able to control a terminal. Anywhere else they stay exact, to be pasted.
+  if Terminal.is_terminal(:output) {
+    lines = lines.map(line => printf.replace_control_chars(line))
+  }
+
+  io.with_stdout(add => add(lines.join("\n") + "\n")) catch e { fail Failure.write_failed("{e}") }
+  0
 }
 
 // If --from and --to are the same, the chart shows a whole day from then.
@@ -106,6 +137,7 @@ fn run(command: Command) -> u8 {
   match command {
     :chart(file, options) => draw(file, options)
     :check(file) => check(file)
+    :path(file, options) => print_path(file, options)
   }
 }
 
@@ -117,6 +149,7 @@ fn main() -> u8 {
   command = cli.read<Command>("train-graph") catch e { return cli.report(e) }
   run(command) catch failure {
     match failure {
+      :no_room(message) => report_error(1, message)
       :bad_input(message) => report_error(2, message)
       :write_failed(message) => report_error(3, message)
     }

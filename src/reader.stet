@@ -216,12 +216,18 @@ fn Reader.read_call(edit self, words: [Str]) {
   if edit @draft is some(growing) { growing.calls += passed + [call] }
 }
 
+// After a call's first time, such words are read as its second, even if a station has that name.
+pub fn starts_like_time(words: Str) -> Bool {
+  (first, _) = words.cut(' ')
+  first.has(':') and first[0].is_digit()
+}
+
 fn Reader.parse_call(self, words: [Str]) -> Call {
   claim if succeeds {
     result.station < @stations.size and goes_forward(result.arrives, result.leaves)
   }
 
-  time_count = if words.size > 1 and words[1][0].is_digit() and words[1].has(':') { 2 } else { 1 }
+  time_count = if words.size > 1 and starts_like_time(words[1]) { 2 } else { 1 }
   arrives = @parse_time(words[0])
   leaves = @parse_time(words[time_count - 1])
   @check_order(arrives, leaves)

@@ -3,6 +3,7 @@ import printf
 import unicode
 import ./clock
 import ./findings { Findings, Room }
+import ./reader
 import ./spans { Span }
 import ./timetable { Timetable, Train }
 import ./windows { Window }
@@ -54,7 +55,7 @@ pub fn room_summary(timetable: Timetable, room: Room) -> Text {
   "Extra train {extra.number} can leave {origin} in {count}. {verdict}{waiting}."
 }
 
-fn no_room(timetable: Timetable, extra: Train) -> Text {
+pub fn no_room(timetable: Timetable, extra: Train) -> Text {
   origin = timetable.stations[extra.calls[0].station].name
   "Extra train {extra.number} can't leave {origin} at any time of day."
 }
@@ -70,4 +71,23 @@ pub fn departures_text(departures: Span) -> Text {
   if departures.length == clock.day { return "at any time" }
   if departures.length == 1 { return "{clock.time_text(departures.start)} exactly" }
   "{clock.time_text(departures.start)} to {clock.time_text(departures.last())}"
+}
+
+// Writes a run of the extra as a timetable's lines. Its names are as they were written, even with
+// control characters, or it couldn't be read back.
+pub fn path_lines(run: Train, extra: Train, timetable: Timetable) -> List<Text> {
+  var lines: List<Text> = ["train {run.number} {run.class}".trim_end()]
+  for at, call in run.calls {
+    name = timetable.stations[call.station].name
+    var times = clock.time_text(call.arrives)
+    if call.leaves != call.arrives or reader.starts_like_time(name) {
+      times += " {clock.time_text(call.leaves)}"
+    }
+
+    wait = run.wait_at(at, extra)
+    comment = if wait > 0 { " # waits {clock.length_text(wait)}" } else { "" }
+    lines.push("  {times} {name}{comment}")
+  }
+
+  lines
 }

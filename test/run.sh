@@ -62,6 +62,15 @@ expect_exit 0 "$PROGRAM" chart in --out /dev/stdout
 cmp out expected
 "$PROGRAM" chart in --out /dev/stdout | cmp - expected
 
+# A name's control characters reach a file, so that it can be pasted, but never a terminal.
+printf 'extra X\033[2J\n12:00 Ash\n12:10 Birch\n' | cat in - > odd
+expect_exit 0 "$PROGRAM" path odd
+expect_text out "$(printf 'train X\033[2J')"
+expect_exit 0 python3 -c 'import pty, sys; pty.spawn(sys.argv[1:])' "$PROGRAM" path odd < /dev/null
+expect_text out "$(printf 'train X\357\277\275[2J')"
+
+expect_exit 3 sh -c '"$0" path odd > /dev/full' "$PROGRAM"
+
 expect_exit 2 "$PROGRAM" check missing
 expect_text err 'no such file or folder'
 
