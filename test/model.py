@@ -29,6 +29,8 @@ class Timetable:
     """Its trains are crowded round `centre`. Times are close to multiples of `unit`, so that ties
     and near misses are common. With the longest unit, a train may run for over a day."""
 
+    allowance = 0
+
     def __init__(self, rng, centre, unit):
         self.rng, self.centre, self.unit = rng, centre, unit
         km = sorted(rng.sample(range(100), rng.randint(2, 5)))
@@ -43,8 +45,26 @@ class Timetable:
         self.named = {f"T{at}": train for at, train in enumerate(self.trains)}
 
     @lru_cache(None)
+    def run_from(self, time):
+        if not 0 <= time < DAY:
+            run = self.run_from(time % DAY)
+            return run and railway.leaving_at(run, time)
+        return railway.earliest_run(self.line, self.trains, self.extra, self.allowance, time)
+
     def fits(self, time):
-        return railway.fits(self.line, self.trains, self.extra, time)
+        return self.run_from(time) is not None
+
+    def wait_from(self, time):
+        """Returns the total, or None if the departure doesn't fit."""
+        run = self.run_from(time)
+        return run and run[-1].arrives - railway.leaving_at(self.extra, time)[-1].arrives
+
+    def has_to_wait(self, time):
+        return self.wait_from(time) > 0 if self.fits(time) else None
+
+    def first_fit(self, wanted, windows):
+        fitting = filter(self.fits, self.departures_to_try(windows) | {wanted % DAY})
+        return min(fitting, key=lambda time: (time - wanted) % DAY, default=None)
 
     def length(self, least, most):
         jitter = self.rng.choice([0, 0, -1, 1]) if self.unit > 1 else 0
@@ -73,6 +93,8 @@ class Timetable:
             rows.append(f"station {metres / 1000} S{at} passing {line.passing[at]}")
         for at, calls in enumerate(self.written):
             rows.append(f"train T{at}" if at < len(self.trains) else "extra X")
+            if at == len(self.trains) and self.allowance:
+                rows.append(f"wait {self.allowance}s")
             for call in calls:
                 times = [clock(time) for time in sorted({call.arrives, call.leaves})]
                 rows.append(f"{' '.join(times)} S{call.station}")
@@ -116,7 +138,7 @@ def read_report(report):
         elif cells[0] == "at any time":
             windows.append((0, DAY - 1))
         elif row.startswith("  "):
-            times = [seconds_in(time) for time in re.findall(r"[\d:]+", row)]
+            times = [seconds_in(time) for time in re.findall(r"[\d:]+", cells[0])]
             windows.append((times[0], times[0] + (times[-1] - times[0]) % DAY))
     return marks, windows
 
@@ -166,7 +188,8 @@ def check_report(timetable):
         count = sum((time - first) % DAY <= last - first for first, last in windows)
         assert count == timetable.fits(time), f"the windows at {clock(time)}"
     for first, last in windows:
-        assert last - first == DAY - 1 or not timetable.fits((last + 1) % DAY), "a window is split"
+        kind = timetable.has_to_wait(first)
+        assert last - first == DAY - 1 or timetable.has_to_wait(last + 1) != kind, "a window is split"
     return marks, windows
 
 
@@ -190,19 +213,46 @@ def corners_of(run):
     return [(time, call.station) for call in run for time in sorted({call.arrives, call.leaves})]
 
 
+def check_strip(timetable, corners):
+    """Returns its first and last departure."""
+    origin = timetable.extra[0]
+    first, last = (corner[0] + origin.leaves - origin.arrives for corner in (corners[0], corners[-1]))
+    early, late = timetable.run_from(first), timetable.run_from(last)
+    assert corners == corners_of(early) + corners_of(late)[::-1], f"the band from {clock(first)}"
+    for other in railway.runs_near(timetable.line, early + late, timetable.trains):
+        leaving = {call.station: call.leaves for call in other[:-1]}
+        for left, right in zip(early[:-1], late):
+            if left.station in leaving:
+                assert not left.leaves <= leaving[left.station] <= right.leaves, "a train is shaded"
+
+    # Every second between its edges is on some departure's run.
+    if last - first <= EDGE and timetable.has_to_wait(first):
+        runs = [timetable.run_from(time) for time in range(first, last + 1)]
+        for calls in zip(*runs):
+            taken = sorted({call.leaves for call in calls})
+            assert taken == list(range(calls[0].leaves, calls[-1].leaves + 1)), "too much is shaded"
+    return first, last
+
+
 def check_shading(timetable, picture):
     extra, bars = timetable.extra, picture.bars()
-    for (first, last), (corners, bar_height) in zip(bars, picture.bands()):
-        edges = [corners_of(railway.leaving_at(extra, time)) for time in (first, last)]
-        assert corners == edges[0] + edges[1][::-1], f"the band from {clock(first)}"
+    for (first, last), (strips, bar_height) in zip(bars, picture.bands()):
+        spans = [check_strip(timetable, corners) for _, corners in strips]
+        assert [start for start, _ in spans] + [last + 1] == [first] + [end + 1 for _, end in spans]
+        kind = "window waiting" if timetable.has_to_wait(first) else "window"
+        assert {name for name, _ in strips} == {kind}, f"the colour of the band from {clock(first)}"
         assert abs(bar_height - picture.station_heights[extra[0].station]) < ROUNDING, "its bar"
         seen["a band"] += 1
+        if timetable.allowance:
+            seen["a band that parts"] += len(strips) > 1
+        else:
+            assert len(strips) == 1, "a band is split"
 
     # A departure has a band if any of its run is on the plot.
     earliest = picture.start - (extra[-1].leaves - extra[0].leaves)
     latest = picture.end + (extra[0].leaves - extra[0].arrives)
     for time in timetable.departures_to_try(bars):
-        for departure in on_each_day(time, earliest, latest):
+        for departure in on_each_day(time, earliest - (timetable.wait_from(time) or 0), latest):
             is_shaded = any(first <= departure <= last for first, last in bars)
             assert is_shaded == timetable.fits(time), f"the shading at {clock(time)}"
 
@@ -221,11 +271,10 @@ def check_trains(timetable, picture):
 
 def check_extra(timetable, picture, windows):
     wanted = timetable.extra[0].leaves
-    fitting = filter(timetable.fits, timetable.departures_to_try(windows) | {wanted % DAY})
-    first = min(fitting, key=lambda time: (time - wanted) % DAY, default=None)
+    first = timetable.first_fit(wanted, windows)
     expected = []
     if first is not None:
-        expected = lines_for("X", railway.leaving_at(timetable.extra, first), picture)
+        expected = lines_for("X", timetable.run_from(first), picture)
     assert picture.lines("extra") == expected, "the extra's line"
     seen["an extra that never fits"] += first is None
     seen["an extra that's moved"] += first not in (None, wanted % DAY)
@@ -313,4 +362,5 @@ def main():
     assert min(seen.values()) >= 5, f"some cases are seldom tried: {seen}"
 
 
-main()
+if __name__ == "__main__":
+    main()

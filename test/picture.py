@@ -90,9 +90,12 @@ class Picture:
         return [(self.time_at(x), self.station_heights.index(y)) for x, y in points(shape)]
 
     def bands(self):
-        """Returns the corners of each, and the height of the middle of its bar."""
+        """Returns the class and corners of each one's strips, and the height of its bar's middle."""
         return [
-            (self.corners(band.find("polygon")), top + height / 2)
+            (
+                [(strip.get("class"), self.corners(strip)) for strip in band.findall("polygon")],
+                top + height / 2,
+            )
             for band in self.page.findall("g[@id='windows']/g")
             for top, height in [numbers(band.find("rect"), "y height")]
         ]

@@ -2,6 +2,7 @@
 seconds from one midnight, and each day's run of a train is a train of its own."""
 from collections import defaultdict, namedtuple
 from fractions import Fraction
+from functools import lru_cache
 from itertools import chain
 from math import ceil, floor
 
@@ -169,10 +170,65 @@ def has_track_throughout(line, call, others):
     )
 
 
+def keeps_apart(line, run, others):
+    return not any(
+        any(between_stations(line, run, other)) or any(between_stations(line, other, run))
+        for other in others
+    )
+
+
 def fits(line, trains, extra, departure):
     moved = leaving_at(extra, departure)
     others = runs_near(line, moved, trains)
-    return not any(
-        any(between_stations(line, moved, other)) or any(between_stations(line, other, moved))
-        for other in others
-    ) and all(has_track_throughout(line, call, others) for call in moved)
+    return keeps_apart(line, moved, others) and all(
+        has_track_throughout(line, call, others) for call in moved
+    )
+
+
+def stops_of(train):
+    return [call for call in train[1:-1] if call.leaves > call.arrives]
+
+
+def totals_to_try(line, run, others, allowance):
+    """Every second of a short allowance. Of a long one, those that just clear another train."""
+    if allowance <= 60:
+        return range(allowance + 1)
+    totals = {
+        total
+        for call in run
+        for other in calls_at(call.station, others)
+        for total in (
+            other.leaves + line.headway - call.leaves,
+            other.arrives + line.headway - call.arrives,
+            other.leaves + line.clearance - call.arrives,
+        )
+    }
+    return sorted(total for total in totals if 0 < total <= allowance)
+
+
+def earliest_run(line, trains, extra, allowance, departure):
+    """Tries the waits at each stop in turn, shortest first. Returns None if no choice fits."""
+    moved = leaving_at(extra, departure)
+    if fits(line, trains, extra, departure):
+        return moved
+    if not allowance:
+        return None
+    others = runs_near(line, moved + later(moved, allowance), trains)
+    totals = totals_to_try(line, moved, others, allowance)
+
+    @lru_cache(None)
+    def rest_from(at, waited):
+        if at == len(moved):
+            return []
+        call = moved[at]
+        longer = [total for total in totals if total > waited] if call in stops_of(moved) else []
+        for total in [waited] + longer:
+            held = Call(call.station, call.arrives + waited, call.leaves + total)
+            if not has_track_throughout(line, held, others):
+                return None
+            if keeps_apart(line, later(moved[at : at + 2], total), others):
+                if (rest := rest_from(at + 1, total)) is not None:
+                    return [held] + rest
+        return None
+
+    return rest_from(0, 0)
