@@ -68,6 +68,21 @@ test "an allowance of a second gains one departure" {
     == "05:53:00-05:47:00, 05:52:59-05:52:59 (1s at 05:52:59)"
 }
 
+// The extra can leave Birch only every six hours from 00:00, and Cedar every six from 03:00.
+test "a window can last all day, and a tie for its least wait goes to the first departure" {
+  trains = """
+    headway 3h; clearance 1s
+    station 0 Ash; station 1 Birch passing 1; station 2 Cedar passing 2; station 3 Dale
+    train A; 03:00 Birch; 03:10 Cedar; train B; 09:00 Birch; 09:10 Cedar
+    train C; 15:00 Birch; 15:10 Cedar; train D; 21:00 Birch; 21:10 Cedar
+    train E; 00:00 Cedar; 00:10 Dale; train F; 06:00 Cedar; 06:10 Dale
+    train G; 12:00 Cedar; 12:10 Dale; train H; 18:00 Cedar; 18:10 Dale
+    extra X; wait 11h; 00:00 Ash; 00:09 00:10 Birch; 00:20 00:21 Cedar; 00:31 Dale
+    """
+  expect runs_in(reader.parse(trains.replace(";", "\n"))).windows().map(window_text)
+    == ["00:00:00-23:59:59 (2h49m at 05:50:00)"]
+}
+
 fn is_free_of_conflicts(text: Str) -> Bool { conflicts.find(reader.parse(text)).is_empty() }
 
 // The two searches share no logic, so each is a check on the other.

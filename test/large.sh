@@ -30,3 +30,27 @@ timetable 3m1s > tight
 "$PROGRAM" chart tight --out tight.svg
 grep -q '47,\?900 conflicts' tight.svg
 [ "$(grep -c '<polygon' tight.svg)" = 0 ]
+
+# A thousand expresses, and an extra that stops everywhere. It loses 5s to them at each station, so
+# it fits only by letting some of them by.
+awk '
+  function clock(seconds) {
+    return sprintf("%02d:%02d:%02d", seconds / 3600 % 24, seconds / 60 % 60, seconds % 60)
+  }
+  BEGIN {
+    print "headway 30s"
+    for (at = 0; at < 50; at++) print "station " at * 10 " S" at " passing 1"
+    for (train = 0; train < 1000; train++) {
+      start = int(train * 86400 / 1000)
+      print "train T" train "\n" clock(start) " S0\n" clock(start + 49 * 120) " S49"
+    }
+    print "extra X\nwait 2h"
+    for (at = 0; at < 50; at++) print clock(at * 125) " " clock(at * 125 + 1) " S" at
+  }' > busy
+"$PROGRAM" check busy > report
+[ "$(grep -c 'least wait' report)" = 1000 ]
+"$PROGRAM" chart busy --out busy.svg
+grep -q '<polygon class="window waiting"' busy.svg
+{ sed '/^extra/,$d' busy; "$PROGRAM" path busy; } > pasted
+"$PROGRAM" check pasted > report
+grep -q '1,001 trains, headway 30s, no conflicts' report
