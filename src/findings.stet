@@ -5,7 +5,7 @@ import ./marks { Mark }
 import ./meaning
 import ./safety
 import ./spans
-import ./timetable { Timetable, Train }
+import ./timetable { Timetable, Traffic, Train }
 import ./windows { Runs, Window }
 
 // `next_fit` is the extra's run at the first departure that fits, from its written one on.
@@ -16,10 +16,10 @@ pub data Findings { marks: List<Mark>, room: Room? }
 
 // The windows are the times that fit, and the extra is moved to the first of them if there's one.
 // There it conflicts with nothing, at the very times that it's drawn with.
-spec fn is_right(room: Room, timetable: Timetable) -> Bool {
+spec fn is_right(room: Room, traffic: Traffic) -> Bool {
   extra = room.runs.extra
-  windows.are_right(room.windows, extra, timetable)
-    and windows.is_first_fit(room.next_fit, extra.departure(), extra, timetable)
+  windows.are_right(room.windows, extra, traffic)
+    and windows.is_first_fit(room.next_fit, extra.departure(), extra, traffic)
 }
 
 pub fn about(timetable: Timetable) -> Findings {
@@ -29,7 +29,7 @@ pub fn about(timetable: Timetable) -> Findings {
   claim result.marks.is_empty() == safety.is_safe(timetable.traffic())
 
   claim match (result.room, timetable.extra) {
-    (some(room), some(extra)) => room.runs.extra == extra and is_right(room, timetable)
+    (some(room), some(extra)) => room.runs.extra == extra and is_right(room, timetable.traffic())
     (none, none) => true
     else => false
   }
@@ -64,7 +64,8 @@ pub fn about(timetable: Timetable) -> Findings {
 }
 
 fn room_for(extra: Train, timetable: Timetable, day_starts: Time) -> Room {
-  claim result.runs.extra == extra and is_right(result, timetable)
+  proved require timetable.extra == extra
+  claim result.runs.extra == extra and is_right(result, timetable.traffic())
 
   runs = Runs(timetable, extra)
   found = runs.windows().sorted_by(window => clock.elapsed(day_starts, window.departures.last()))

@@ -182,28 +182,28 @@ pub spec fn stays_fit(stays: [Stay], delay: Int, traffic: Traffic) -> Bool {
 }
 
 // Whether the train fits from end to end with no waits, if it leaves at this time.
-pub spec fn fits_at(time: Time, train: Train, timetable: Timetable) -> Bool {
+pub spec fn fits_at(time: Time, train: Train, traffic: Traffic) -> Bool {
   delay = time - train.departure()
-  legs_fit(train.legs(timetable.trains.size), delay, timetable.traffic())
-    and stays_fit(train.stays(timetable.trains.size), delay, timetable.traffic())
+  legs_fit(train.legs(0), delay, traffic) and stays_fit(train.stays(0), delay, traffic)
 }
 
 // Whether the extra may run like this, and then conflicts with nothing at the run's own times.
-pub spec fn is_possible(run: Train, allowance: Int, extra: Train, timetable: Timetable) -> Bool {
-  run.runs_like(extra, allowance) and fits_at(run.departure(), run, timetable)
+pub spec fn is_possible(run: Train, allowance: Int, extra: Train, traffic: Traffic) -> Bool {
+  run.runs_like(extra, allowance) and fits_at(run.departure(), run, traffic)
 }
 
-pub spec fn fits_waiting(time: Time, allowance: Int, extra: Train, timetable: Timetable) -> Bool {
+pub spec fn fits_waiting(time: Time, allowance: Int, extra: Train, traffic: Traffic) -> Bool {
+  opaque
   any run: Train {
-    run.departure() == time and is_possible(run, allowance, extra, timetable)
+    run.departure() == time and is_possible(run, allowance, extra, traffic)
   }
 }
 
 // Whether the run is possible, and no other from the same departure is ever ahead of it.
-pub spec fn is_earliest(run: Train, extra: Train, timetable: Timetable) -> Bool {
-  is_possible(run, timetable.allowance, extra, timetable) and every other: Train {
+pub spec fn is_earliest(run: Train, extra: Train, traffic: Traffic) -> Bool {
+  is_possible(run, traffic.allowance, extra, traffic) and every other: Train {
     if other.departure() == run.departure()
-        and is_possible(other, timetable.allowance, extra, timetable) {
+        and is_possible(other, traffic.allowance, extra, traffic) {
       every at in 0..=extra.calls.size {
         run.waited_before(at, extra) <= other.waited_before(at, extra)
       }

@@ -29,11 +29,18 @@ pub fn deeper_than(spans: [Span], limit: Int) -> List<Span> {
 }
 
 // Returns whether any span covers each second of the day.
-pub fn covered(spans: [Span]) -> List<Bool> { depths(spans).map(depth => depth > 0) }
+pub fn covered(spans: [Span]) -> List<Bool> {
+  claim result.size == day and every time in 0..day { result[time] == cover(spans, time) }
+
+  depths(spans).map(depth => depth > 0)
+}
 
 // `values` has one for each second of the day. Replaces those that the spans cover.
 pub fn fill(edit values: List<Int>, spans: [Span], value: Int) {
   require values.size == day
+  claim values.size == day and every time in 0..day {
+    values[time] == if cover(spans, time) { value } else { (old values)[time] }
+  }
 
   for span in spans {
     end = span.start + min(span.length, day)
@@ -42,14 +49,33 @@ pub fn fill(edit values: List<Int>, spans: [Span], value: Int) {
   }
 }
 
+pub spec fn is_next(time: Time, seconds: Int, is_chosen: [Bool]) -> Bool {
+  is_chosen.size == day
+    and 0 <= seconds <= day
+    and (seconds == day or is_chosen[(time + seconds).floor_mod(day)])
+    and every other in 0..day {
+      if is_chosen[other] { seconds <= clock.elapsed(time, other) }
+    }
+}
+
 // Returns how long it is from each second of the day to the next that's chosen, or a day if none
 // is.
 pub fn seconds_until(is_chosen: [Bool]) -> List<Int> {
   require is_chosen.size == day
+  claim result.size == day and every time in 0..day { is_next(time, result[time], is_chosen) }
 
   var until = List.filled(day, day)
   var next = day + (is_chosen.find(true) else return until)
   for time in reverse 0..day {
+    invariant until.size == day
+      and every done in time..day { is_next(done, until[done], is_chosen) }
+    invariant time <= next < time + day and is_chosen[next % day]
+    invariant every second in 0..day {
+      if is_chosen[second] {
+        next <= if second >= time { second } else { second + day }
+      }
+    }
+
     if is_chosen[time] { next = time }
     until[time] = next - time
   }

@@ -1,4 +1,6 @@
 // A line, its trains and its rules, as the planner supplied them.
+part proofs/timetable
+
 import ./clock { Time }
 import ./spans { Span }
 
@@ -169,8 +171,22 @@ pub spec fn Train.runs_like(self, written: Train, allowance: Int) -> Bool {
 }
 
 // `waited` is how long it has waited in all as it reaches each call, and as it leaves the last.
+pub spec fn Train.can_wait(self, waited: [Int]) -> Bool {
+  waited.size == @calls.size + 1 and waited[0] == 0 and every at, call in @calls {
+    wait = waited[at + 1] - waited[at]
+    wait == 0 or wait > 0 and @stops_at(at) and call.standing_time() + wait < clock.day / 2
+  }
+}
+
+pub spec fn Train.has_waited(self, waited: [Int], written: Train) -> Bool {
+  waited.size == written.calls.size + 1
+    and every at, so_far in waited { @waited_before(at, written) == so_far }
+}
+
 pub fn Train.departing_at(self, time: Time, waited: [Int]) -> Train {
+  proved require @can_wait(waited)
   claim result.departure() == time and result.runs_like(self, waited[@calls.size])
+  claim result.has_waited(waited, self)
 
   delay = time - @departure()
   calls = List.filled_by(@calls.size, at => Call {
@@ -179,6 +195,7 @@ pub fn Train.departing_at(self, time: Time, waited: [Int]) -> Train {
     leaves: clock.after(@calls[at].leaves, delay + waited[at + 1]),
   })
 
+  proof keeps_its_times(self, calls, time, waited)
   Train { ..self, calls }
 }
 
@@ -280,18 +297,20 @@ pub fn Timetable.stays(self) -> List<Stay> {
   stays
 }
 
-// All that an extra train has to fit around.
+// All that an extra train has to fit around, and how long it may wait to do so.
 pub data Traffic {
   legs: List<Leg>,
   stays: List<Stay>,
   stations: List<Station>,
   headway: Margin,
   clearance: Margin,
+  allowance: Allowance,
 }
 
 pub fn Timetable.traffic(self) -> Traffic {
   claim result.legs == @legs() and result.stays == @stays() and result.stations == @stations
   claim result.headway == @headway and result.clearance == @clearance
+  claim result.allowance == @allowance
 
   Traffic {
     legs: @legs(),
@@ -299,5 +318,6 @@ pub fn Timetable.traffic(self) -> Traffic {
     stations: @stations,
     headway: @headway,
     clearance: @clearance,
+    allowance: @allowance,
   }
 }

@@ -1,10 +1,15 @@
 // Finds the times at which one more train could depart. Each train in its way rules out a span of
 // departures, and the windows are what's left of the day, or can be got round by waiting.
+part proofs/windows
+
 import ./clock { Time, day }
 import ./safety
 import ./spans { Span, cover }
-import ./timetable { Leg, Margin, Place, Station, Stay, Timetable, Traffic, Train }
-import ./waiting { Plan, Stage }
+import ./timetable {
+  Leg, Margin, Place, Station, Stay, Timetable, Traffic, Train, has_a_run, is_delayed_by_its_waits,
+  waits_of, waits_only_grow,
+}
+import ./waiting { Plan, Stage, can_finish, is_way, later }
 
 // Either all of a window's departures have to wait, or none does and its least wait is 0.
 // `least_at` is the first of them that has the least wait.
@@ -13,50 +18,76 @@ pub data Window { departures: Span, least_wait: Int, least_at: Time }
 pub fn Window.has_to_wait(self) -> Bool { @least_wait > 0 }
 
 // The windows have just the departures that fit, and each is true to its least wait.
-pub spec fn are_right(windows: [Window], extra: Train, timetable: Timetable) -> Bool {
+pub spec fn are_right(windows: [Window], extra: Train, traffic: Traffic) -> Bool {
   (every time in 0..day {
     (any window in windows { window.departures.covers(time) })
-      == safety.fits_waiting(time, timetable.allowance, extra, timetable)
-  }) and every window in windows { is_true(window, extra, timetable) }
+      == safety.fits_waiting(time, traffic.allowance, extra, traffic)
+  }) and every window in windows { is_true(window, extra, traffic) }
 }
 
-spec fn is_true(window: Window, extra: Train, timetable: Timetable) -> Bool {
+spec fn is_true(window: Window, extra: Train, traffic: Traffic) -> Bool {
+  opaque
   Window { departures, least_wait, least_at } = window
   departures.covers(least_at)
-    and safety.fits_waiting(least_at, least_wait, extra, timetable)
+    and safety.fits_waiting(least_at, least_wait, extra, traffic)
     and every time in 0..day {
       is_sooner = clock.elapsed(departures.start, time) < clock.elapsed(departures.start, least_at)
       if departures.covers(time) {
-        window.has_to_wait() == not safety.fits_at(time, extra, timetable)
-          and not safety.fits_waiting(time, least_wait - 1, extra, timetable)
-          and not (is_sooner and safety.fits_waiting(time, least_wait, extra, timetable))
+        window.has_to_wait() == not safety.fits_at(time, extra, traffic)
+          and not safety.fits_waiting(time, least_wait - 1, extra, traffic)
+          and not (is_sooner and safety.fits_waiting(time, least_wait, extra, traffic))
       }
     }
 }
 
 // Whether it's the earliest run from the first departure that fits, or none if nothing does.
-pub spec fn is_first_fit(found: Train?, wanted: Time, extra: Train, timetable: Timetable) -> Bool {
-  (if found is some(run) { safety.is_earliest(run, extra, timetable) }) and every time in 0..day {
-    if safety.fits_waiting(time, timetable.allowance, extra, timetable) {
+pub spec fn is_first_fit(found: Train?, wanted: Time, extra: Train, traffic: Traffic) -> Bool {
+  (if found is some(run) { safety.is_earliest(run, extra, traffic) }) and every time in 0..day {
+    if safety.fits_waiting(time, traffic.allowance, extra, traffic) {
       found is some(run) and clock.elapsed(wanted, run.departure()) <= clock.elapsed(wanted, time)
     }
   }
 }
 
 // The run that the extra takes from each departure that fits.
-pub type Runs { pub readonly extra: Train, pub readonly plan: Plan }
+pub type Runs {
+  pub readonly extra: Train,
+  pub readonly plan: Plan,
+  pub readonly traffic: ProofOnly<Traffic>,
+}
+  claim @plan.allowance == @traffic.allowance and describe(@plan.stages, @extra, @traffic)
 
 pub fn Runs.new(timetable: Timetable, extra: Train) -> Runs {
-  Runs { extra, plan: Plan(stages_of(extra, timetable), timetable.allowance) }
+  proved require timetable.extra == extra
+  claim result.extra == extra and result.traffic == timetable.traffic()
+
+  traffic = timetable.traffic()
+  plan = Plan(stages_of(extra, traffic), traffic.allowance)
+  Runs { extra, plan, traffic: proof_only(traffic) }
 }
 
 pub fn Runs.from(self, departure: Time) -> Train {
-  @extra.departing_at(departure, @plan.waited(departure))
+  require @plan.total_wait(departure) is not none
+  claim result.departure() == departure and safety.is_earliest(result, @extra, @traffic)
+
+  waited = @plan.waited(departure)
+  proof waiting.finds_a_way(@plan, departure, @plan.allowance)
+  proof a_way_waits_at_stops(waited, departure, @plan.stages, @extra, @traffic)
+  run = @extra.departing_at(departure, waited)
+  proof the_way_is_earliest(self, run, waited)
+  run
 }
 
 // Returns the run at the first departure that fits, from `wanted` on.
 pub fn Runs.first_from(self, wanted: Time) -> Train? {
+  claim is_first_fit(result, wanted, @extra, @traffic)
+
+  proof totals_are_right(self)
   for seconds in 0..day {
+    invariant every time in 0..day {
+      if clock.elapsed(wanted, time) < seconds { @plan.total_wait(time) is none }
+    }
+
     departure = clock.after(wanted, seconds)
     if @plan.total_wait(departure) is not none { return @from(departure) }
   }
@@ -65,32 +96,83 @@ pub fn Runs.first_from(self, wanted: Time) -> Train? {
 }
 
 pub fn Runs.windows(self) -> List<Window> {
+  claim are_right(result, @extra, @traffic)
+
+  proof totals_are_right(self)
   totals = List.filled_by(day, time => @plan.total_wait(time))
   straight = spans.runs(totals.map(total => total == 0))
-  waiting = spans.runs(totals.map(total => total is some(seconds) and seconds > 0))
-  (straight + waiting).map(departures => window_of(departures, @plan))
+  held = spans.runs(totals.map(total => total is some(seconds) and seconds > 0))
+  both = straight + held
+  found = both.map(departures => window_of(departures, self))
+  prove every time in 0..day {
+    (any window in found { window.departures.covers(time) }) == cover(both, time)
+  }
+
+  prove every time in 0..day { cover(both, time) == (@plan.total_wait(time) is not none) }
+  found
 }
 
-fn window_of(departures: Span, plan: Plan) -> Window {
+fn window_of(departures: Span, runs: Runs) -> Window {
+  proved require are_alike(departures, runs.plan)
+  claim result.departures == departures and is_true(result, runs.extra, runs.traffic)
+
+  plan = runs.plan
   var least_at = departures.start
   for seconds in 1..departures.length {
+    invariant clock.elapsed(departures.start, least_at) < seconds
+    invariant is_least_of_first(seconds, least_at, departures.start, plan)
+
     time = clock.after(departures.start, seconds)
     if wait_from(time, plan) < wait_from(least_at, plan) { least_at = time }
   }
 
-  Window { departures, least_wait: wait_from(least_at, plan), least_at }
+  window = Window { departures, least_wait: wait_from(least_at, plan), least_at }
+  proof least_is_true(window, runs)
+  window
 }
 
 fn wait_from(departure: Time, plan: Plan) -> Int {
   plan.total_wait(departure) else panic("every departure in a window fits")
 }
 
-fn stages_of(extra: Train, timetable: Timetable) -> List<Stage> {
-  traffic = timetable.traffic()
-  legs = extra.legs(timetable.trains.size)
-  stays = extra.stays(timetable.trains.size)
+// Whether each stage has just the times at which the extra, as it's written, doesn't fit there.
+spec fn describe(stages: [Stage], extra: Train, traffic: Traffic) -> Bool {
+  extra.can_spend(traffic.allowance)
+    and stages.size == extra.calls.size
+    and every at, stage in stages { describes(stage, at, extra, traffic) }
+}
+
+spec fn describes(stage: Stage, at: Int, extra: Train, traffic: Traffic) -> Bool {
+  stay = extra.stays(0).get(at) else return false
+  stage.may_wait == (traffic.allowance > 0 and extra.stops_at(at))
+    and are_without_track(stage.no_track, stay, extra.departure(), traffic)
+    and if extra.legs(0).get(at) is some(leg) {
+      are_without_way(stage.no_way_on, leg, extra.departure(), traffic)
+    } else {
+      stage.no_way_on.is_empty()
+    }
+}
+
+spec fn are_without_track(times: [Span], stay: Stay, departure: Time, traffic: Traffic) -> Bool {
+  every time in 0..day {
+    cover(times, time) == not safety.stay_fits(stay, time - departure, traffic)
+  }
+}
+
+spec fn are_without_way(times: [Span], leg: Leg, departure: Time, traffic: Traffic) -> Bool {
+  every time in 0..day {
+    cover(times, time) == not safety.leg_fits(leg, time - departure, traffic.legs, traffic.headway)
+  }
+}
+
+fn stages_of(extra: Train, traffic: Traffic) -> List<Stage> {
+  proved require extra.can_spend(traffic.allowance)
+  claim describe(result, extra, traffic)
+
+  legs = extra.legs(0)
+  stays = extra.stays(0)
   List.filled_by(stays.size, at => Stage {
-    may_wait: timetable.allowance > 0 and extra.stops_at(at),
+    may_wait: traffic.allowance > 0 and extra.stops_at(at),
     no_track: ruled_out_at_station(stays[at], extra.departure(), traffic),
     no_way_on: if legs.get(at) is some(leg) {
       ruled_out_on_track(leg, extra.departure(), traffic.legs, traffic.headway)
