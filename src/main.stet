@@ -88,6 +88,12 @@ fn check(file: cli.FileOrDash) -> u8 {
 }
 
 fn print_path(file: cli.FileOrDash, options: PathOptions) -> u8 {
+  // The run that's written out is the first that fits the timetable's own extra.
+  claim before report.path_lines(printed, written, loaded) {
+    wanted = options.at?.time else written.departure()
+    loaded.extra == written and windows.is_first_fit(printed, wanted, written, loaded.traffic())
+  }
+
   timetable = load(file)
   extra = timetable.extra
     else fail Failure.bad_input("{name_of(file)}: there's no `extra` train to find a path for")
