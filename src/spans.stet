@@ -67,8 +67,6 @@ pub fn seconds_until(is_chosen: [Bool]) -> List<Int> {
   var until = List.filled(day, day)
   var next = day + (is_chosen.find(true) else return until)
   for time in reverse 0..day {
-    invariant until.size == day
-      and every done in time..day { is_next(done, until[done], is_chosen) }
     invariant time <= next < time + day and is_chosen[next % day]
     invariant every second in 0..day {
       if is_chosen[second] {

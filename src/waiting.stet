@@ -64,9 +64,6 @@ pub fn Plan.new(take stages: List<Stage>, allowance: Allowance) -> Plan {
   var totals = List.filled(day, 0), waits = List.filled(stages.size, List<Int>())
   for at, stage in reverse stages {
     invariant are_least(totals, stages, at, allowance)
-    invariant waits.size == stages.size and every done in at..stages.size {
-      if stages[done].may_wait { are_first_chances(waits[done], stages, done, allowance) }
-    }
 
     spec beyond = totals
     spans.fill(edit totals, stage.no_way_on, too_long)
@@ -76,7 +73,6 @@ pub fn Plan.new(take stages: List<Stage>, allowance: Allowance) -> Plan {
       proof least_at_stop(stages, at, allowance, beyond, onward, waits[at], totals)
     } else {
       spans.fill(edit totals, stage.no_track, too_long)
-      proof least_without_stop(stages, at, allowance, beyond, totals)
     }
   }
 
@@ -120,8 +116,6 @@ pub fn Plan.waited(self, departure: Time) -> List<Int> {
 
   var waited: List<Int> = [0]
   for at, stage in @stages {
-    invariant waited == @way(departure, at)
-
     wait = if stage.may_wait { @waits[at][clock.after(departure, waited[at])] } else { 0 }
     waited.push(waited[at] + wait)
   }

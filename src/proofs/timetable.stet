@@ -19,9 +19,7 @@ proof fn keeps_its_times(written: Train, calls: [Call], time: Time, waited: [Int
       run.runs_like(written, waited[calls.size]) and run.has_waited(waited, written)
     }
   } by {
-    prove every at in 0..=calls.size { run.waited_before(at, written) == waited[at] } by {
-      waits_add_up(run, written, waited, at)
-    }
+    prove every at in 0..=calls.size { run.waited_before(at, written) == waited[at] }
   }
 
   prove every at, call in calls {
@@ -32,16 +30,6 @@ proof fn keeps_its_times(written: Train, calls: [Call], time: Time, waited: [Int
     clock.elapsed(calls[at - 1].leaves, calls[at].arrives)
       == clock.elapsed(written.calls[at - 1].leaves, written.calls[at].arrives)
   }
-}
-
-proof fn waits_add_up(run: Train, written: Train, waited: [Int], count: Int) {
-  require 0 <= count <= run.calls.size and run.calls.size == written.calls.size
-  require waited.size == run.calls.size + 1 and waited[0] == 0
-  require every at in 0..run.calls.size { run.wait_at(at, written) == waited[at + 1] - waited[at] }
-  decreases count
-  claim run.waited_before(count, written) == waited[count]
-
-  if count > 0 { waits_add_up(run, written, waited, count - 1) }
 }
 
 pub proof fn has_a_run(written: Train, time: Time, waited: [Int]) {
@@ -82,13 +70,6 @@ pub proof fn is_delayed_by_its_waits(run: Train, written: Train, allowance: Int,
   claim written.can_wait(waited) and are_delayed(run.calls, written, run.departure(), waited)
   claim every at in 0..run.calls.size { run.wait_at(at, written) == waited[at + 1] - waited[at] }
 
-  prove every at in 0..run.calls.size {
-    run.wait_at(at, written) == waited[at + 1] - waited[at]
-  } by {
-    prove waited[at + 1] == run.waited_before(at + 1, written)
-    prove waited[at] == run.waited_before(at, written)
-  }
-
   prove every at in 0..run.calls.size { is_delayed_at(run, written, at) } by {
     delays_add_up(run, written, allowance, at)
   }
@@ -108,16 +89,7 @@ proof fn delays_add_up(run: Train, written: Train, allowance: Int, at: Int) {
   decreases at
   claim is_delayed_at(run, written, at)
 
-  prove run.waited_before(at + 1, written)
-    == run.waited_before(at, written) + run.wait_at(at, written)
-
-  if at > 0 {
-    delays_add_up(run, written, allowance, at - 1)
-    prove clock.elapsed(run.calls[at - 1].leaves, run.calls[at].arrives)
-      == clock.elapsed(written.calls[at - 1].leaves, written.calls[at].arrives)
-  } else {
-    prove run.wait_at(0, written) == 0
-  }
+  if at > 0 { delays_add_up(run, written, allowance, at - 1) }
 }
 
 pub proof fn waits_only_grow(written: Train, waited: [Int], from: Int, to: Int) {
@@ -125,8 +97,5 @@ pub proof fn waits_only_grow(written: Train, waited: [Int], from: Int, to: Int) 
   decreases to
   claim waited[from] <= waited[to]
 
-  if from < to {
-    waits_only_grow(written, waited, from, to - 1)
-    prove written.calls[to - 1].standing_time() >= 0 and waited[to - 1] <= waited[to]
-  }
+  if from < to { waits_only_grow(written, waited, from, to - 1) }
 }

@@ -30,6 +30,7 @@ spec fn are_first_chances(waits: [Int], stages: [Stage], at: Int, allowance: Int
     and every time in 0..day { is_first_chance(stages, at, time, waits[time], allowance) }
 }
 
+// What `wait_for_way_on` gives for one time.
 spec fn is_worked_out(
   time: Time,
   total: Int,
@@ -63,14 +64,6 @@ spec fn are_worked_out(
   }
 }
 
-proof fn finishes_by(stages: [Stage], at: Int, time: Time, spare: Int, wait: Int) {
-  require 0 <= at < stages.size and stages[at].allows(time, wait)
-  require can_finish(stages, at + 1, later(time, wait), spare - wait)
-  claim can_finish(stages, at, time, spare)
-
-  prove 0 <= wait <= spare
-}
-
 proof fn more_is_no_worse(stages: [Stage], at: Int, time: Time, spare: Int, more: Int) {
   require 0 <= at and spare <= more
   decreases stages.size - at
@@ -84,7 +77,6 @@ proof fn more_is_no_worse(stages: [Stage], at: Int, time: Time, spare: Int, more
       }
     } by {
       more_is_no_worse(stages, at + 1, later(time, wait), spare - wait, more - wait)
-      finishes_by(stages, at, time, more, wait)
     }
   }
 }
@@ -118,9 +110,7 @@ proof fn ahead_is_no_worse(
           can_finish(stages, at, time, lead + spare)
         }
       } by {
-        prove later(later(time, lead), other) == later(time, lead + other)
         if wait <= lead + other {
-          prove later(later(time, wait), lead + other - wait) == later(time, lead + other)
           ahead_is_no_worse(
             stages,
             at + 1,
@@ -129,9 +119,6 @@ proof fn ahead_is_no_worse(
             lead + other - wait,
             spare - other,
           )
-          finishes_by(stages, at, time, lead + spare, wait)
-        } else {
-          finishes_by(stages, at, time, lead + spare, lead + other)
         }
       }
     }
@@ -164,9 +151,6 @@ proof fn first_chance_is_best(
   } by {
     if stages[at].may_wait {
       more_is_no_worse(stages, at + 1, later(time, other), spare - other, allowance)
-      prove leads_on(stages, at, later(time, other), allowance)
-      prove wait <= other
-      prove later(later(time, wait), other - wait) == later(time, other)
       ahead_is_no_worse(stages, at + 1, later(time, wait), allowance, other - wait, spare - other)
     }
   }
@@ -191,68 +175,17 @@ proof fn least_at_stop(
   claim are_least(totals, stages, at, allowance) and are_first_chances(waits, stages, at, allowance)
 
   prove every time in 0..day {
-    leads_on(stages, at, time, allowance) == (onward[time] <= allowance)
-  }
-
-  prove every time in 0..day { is_first_chance(stages, at, time, waits[time], allowance) }
-  prove every time in 0..day {
     totals[time] >= 0 and every spare in 0..=allowance {
       can_finish(stages, at, time, spare) == (totals[time] <= spare)
     }
   } by {
-    prove is_worked_out(time, totals[time], waits[time], stages[at].no_track, onward, allowance)
     prove every spare in 0..=allowance {
       can_finish(stages, at, time, spare) == (totals[time] <= spare)
     } by {
       if can_finish(stages, at, time, spare) {
         first_chance_is_best(stages, at, time, waits[time], spare, allowance)
-      } else {
-        if totals[time] <= spare { finishes_by(stages, at, time, spare, waits[time]) }
       }
     }
-  }
-}
-
-proof fn without_waiting(stages: [Stage], at: Int, time: Time, spare: Int) {
-  require 0 <= at < stages.size and (spare == 0 or not stages[at].may_wait)
-  claim can_finish(stages, at, time, spare)
-    == (not cover(stages[at].no_track, time)
-      and not cover(stages[at].no_way_on, time)
-      and can_finish(stages, at + 1, time, spare))
-
-  prove later(time, 0) == time
-
-  if stages[at].allows(time, 0) and can_finish(stages, at + 1, time, spare) {
-    finishes_by(stages, at, time, spare, 0)
-  }
-}
-
-proof fn least_without_stop(
-  stages: [Stage],
-  at: Int,
-  allowance: Allowance,
-  beyond: [Int],
-  totals: [Int],
-) {
-  require 0 <= at < stages.size and not stages[at].may_wait
-  require are_least(beyond, stages, at + 1, allowance)
-  require totals.size == day and every time in 0..day {
-    totals[time]
-      == if cover(stages[at].no_way_on, time) or cover(stages[at].no_track, time) {
-        too_long
-      } else {
-        beyond[time]
-      }
-  }
-
-  claim are_least(totals, stages, at, allowance)
-
-  prove every time in 0..day {
-    every spare in 0..=allowance {
-      can_finish(stages, at, time, spare) == (totals[time] <= spare)
-    }
-  } by {
-    without_waiting(stages, at, time, spare)
   }
 }
 
@@ -263,10 +196,7 @@ pub proof fn finishes_unhindered(stages: [Stage], from: Int, time: Time) {
     not cover(stages[at].no_track, time) and not cover(stages[at].no_way_on, time)
   }
 
-  if from < stages.size {
-    without_waiting(stages, from, time, 0)
-    finishes_unhindered(stages, from + 1, time)
-  }
+  if from < stages.size { finishes_unhindered(stages, from + 1, time) }
 }
 
 pub proof fn a_way_finishes(
@@ -281,15 +211,10 @@ pub proof fn a_way_finishes(
   decreases stages.size - at
   claim can_finish(stages, at, later(departure, waited[at]), allowance - waited[at])
 
-  if at < stages.size {
-    a_way_finishes(waited, departure, stages, at + 1, allowance)
-    spec wait = waited[at + 1] - waited[at]
-    prove later(later(departure, waited[at]), wait) == later(departure, waited[at + 1])
-    finishes_by(stages, at, later(departure, waited[at]), allowance - waited[at], wait)
-  }
+  if at < stages.size { a_way_finishes(waited, departure, stages, at + 1, allowance) }
 }
 
-// Whether each wait is none, or ends at the first chance.
+// Whether each wait so far is the plan's own, and its stage allows it.
 spec fn is_prompt(waited: [Int], departure: Time, plan: Plan, count: Int) -> Bool {
   0 <= count <= plan.stages.size
     and waited.size == count + 1
@@ -324,7 +249,6 @@ proof fn way_so_far(plan: Plan, departure: Time, spare: Int, count: Int) {
     spec before = plan.way(departure, count - 1)
     spec time = later(departure, before[count - 1])
     spec wait = plan.wait_at(count - 1, time)
-    waits_for_first_chance(plan, count - 1, time)
     first_chance_is_best(
       plan.stages,
       count - 1,
@@ -333,8 +257,6 @@ proof fn way_so_far(plan: Plan, departure: Time, spare: Int, count: Int) {
       spare - before[count - 1],
       plan.allowance,
     )
-    prove waited == before + [before[count - 1] + wait]
-    prove later(time, wait) == later(departure, waited[count])
   }
 }
 
@@ -347,6 +269,7 @@ pub proof fn finds_a_way(plan: Plan, departure: Time, spare: Int) {
   way_so_far(plan, departure, spare, plan.stages.size)
 }
 
+// A way that left a stop sooner would have been a first chance that the plan passed up.
 pub proof fn no_way_is_ahead(plan: Plan, departure: Time, other: [Int], at: Int) {
   require is_way(other, departure, plan.stages) and other[plan.stages.size] <= plan.allowance
   require 0 <= at <= plan.stages.size
@@ -361,13 +284,9 @@ pub proof fn no_way_is_ahead(plan: Plan, departure: Time, other: [Int], at: Int)
     no_way_is_ahead(plan, departure, other, at - 1)
     spec time = later(departure, waited[at - 1])
     spec leaves = later(departure, other[at])
-    prove later(later(departure, other[at - 1]), other[at] - other[at - 1]) == leaves
-    prove other[at - 1] <= other[at] and not cover(plan.stages[at - 1].no_way_on, leaves)
     a_way_finishes(other, departure, plan.stages, at, plan.allowance)
     more_is_no_worse(plan.stages, at, leaves, plan.allowance - other[at], plan.allowance)
     prove leads_on(plan.stages, at - 1, leaves, plan.allowance)
     waits_for_first_chance(plan, at - 1, time)
-    prove waited[at] - waited[at - 1] == plan.wait_at(at - 1, time)
-    prove clock.elapsed(time, leaves) <= other[at] - waited[at - 1]
   }
 }

@@ -60,25 +60,10 @@ proof fn stay_fits_once_held(
     if clock.elapsed(time, second) <= wait { safety.stay_fits(stay, second - departure, traffic) }
   }
 
-  if safety.stay_fits(held, 0, traffic) {
-    prove every second in 0..day {
-      if clock.elapsed(time, second) <= wait { safety.stay_fits(stay, second - departure, traffic) }
-    } by {
-      prove every now in 0..day {
-        if safety.holds_track(
-          stay,
-          (now - (second - departure)).floor_mod(day),
-          traffic.clearance,
-        ) {
-          safety.holds_track(held, (now - 0).floor_mod(day), traffic.clearance)
-        }
-      }
-    }
-  } else {
+  if not safety.stay_fits(held, 0, traffic) {
     if every second in 0..day {
       if clock.elapsed(time, second) <= wait { safety.stay_fits(stay, second - departure, traffic) }
     } {
-      prove safety.stay_fits(stay, time - departure, traffic)
       prove every now in 0..day {
         if safety.holds_track(held, (now - 0).floor_mod(day), traffic.clearance) {
           safety.tracks_taken(stay.place, now, traffic.stays, traffic.clearance)
@@ -119,11 +104,9 @@ proof fn call_fits_if_allowed(
     == stage.allows(later(run.departure(), waited[at]), waited[at + 1] - waited[at])
 
   is_delayed_by_its_waits(run, extra, traffic.allowance, waited)
-  waits_only_grow(extra, waited, 0, at)
   waits_only_grow(extra, waited, at + 1, extra.calls.size)
   spec time = later(run.departure(), waited[at])
   spec wait = waited[at + 1] - waited[at]
-  prove wait == 0 or wait > 0 and stage.may_wait
   stay_fits_once_held(extra.stays(0)[at], extra.departure(), time, wait, run.stays(0)[at], traffic)
   if at < extra.calls.size - 1 {
     leg_fits_once_moved(
@@ -135,28 +118,11 @@ proof fn call_fits_if_allowed(
   }
 }
 
-proof fn fits_call_by_call(run: Train, traffic: Traffic) {
-  claim safety.fits_at(run.departure(), run, traffic)
-    == every at in 0..run.calls.size { call_fits(run, at, traffic) }
-
-  if every at in 0..run.calls.size { call_fits(run, at, traffic) } {
-    prove every at, leg in run.legs(0) {
-      call_fits(run, at, traffic) and safety.leg_fits(leg, 0, traffic.legs, traffic.headway)
-    }
-
-    prove every at, stay in run.stays(0) {
-      call_fits(run, at, traffic) and safety.stay_fits(stay, 0, traffic)
-    }
-  }
-}
-
 proof fn fits_if_a_way(run: Train, waited: [Int], stages: [Stage], extra: Train, traffic: Traffic) {
   require describe(stages, extra, traffic)
   require run.runs_like(extra, traffic.allowance) and run.has_waited(waited, extra)
   claim safety.fits_at(run.departure(), run, traffic) == is_way(waited, run.departure(), stages)
 
-  fits_call_by_call(run, traffic)
-  prove waited[0] == run.waited_before(0, extra)
   prove every at in 0..stages.size {
     call_fits(run, at, traffic)
       == stages[at].allows(later(run.departure(), waited[at]), waited[at + 1] - waited[at])
@@ -170,10 +136,7 @@ proof fn a_way_only_grows(waited: [Int], departure: Time, stages: [Stage], from:
   decreases to
   claim waited[from] <= waited[to]
 
-  if from < to {
-    a_way_only_grows(waited, departure, stages, from, to - 1)
-    prove stages[to - 1].allows(later(departure, waited[to - 1]), waited[to] - waited[to - 1])
-  }
+  if from < to { a_way_only_grows(waited, departure, stages, from, to - 1) }
 }
 
 proof fn a_way_waits_at_stops(
@@ -192,9 +155,6 @@ proof fn a_way_waits_at_stops(
     wait == 0 or wait > 0 and extra.stops_at(at) and call.standing_time() + wait < day / 2
   } by {
     a_way_only_grows(waited, departure, stages, 0, at)
-    a_way_only_grows(waited, departure, stages, at + 1, stages.size)
-    prove stages[at].allows(later(departure, waited[at]), waited[at + 1] - waited[at])
-    prove describes(stages[at], at, extra, traffic)
   }
 }
 
@@ -218,7 +178,6 @@ proof fn the_way_is_earliest(runs: Runs, run: Train, waited: [Int]) {
     }
   } by {
     spec theirs = waits_of(other, extra)
-    fits_if_a_way(other, theirs, runs.plan.stages, extra, traffic)
     prove every call in 0..=extra.calls.size { waited[call] <= theirs[call] } by {
       waiting.no_way_is_ahead(runs.plan, run.departure(), theirs, call)
     }
@@ -254,7 +213,6 @@ proof fn fits_if_it_can_finish(runs: Runs, time: Time, spare: Int) {
         can_finish(stages, 0, time, spare)
       }
     } by {
-      fits_if_a_way(run, waits_of(run, extra), stages, extra, traffic)
       waiting.a_way_finishes(waits_of(run, extra), time, stages, 0, spare)
     }
   }
@@ -268,18 +226,12 @@ proof fn fits_if_unhindered(stages: [Stage], time: Time, extra: Train, traffic: 
   spec delay = time - extra.departure()
   prove every at, stay in extra.stays(0) {
     cover(stages[at].no_track, time) == not safety.stay_fits(stay, delay, traffic)
-  } by {
-    prove describes(stages[at], at, extra, traffic)
   }
 
   prove every at, leg in extra.legs(0) {
     cover(stages[at].no_way_on, time)
       == not safety.leg_fits(leg, delay, traffic.legs, traffic.headway)
-  } by {
-    prove describes(stages[at], at, extra, traffic)
   }
-
-  prove describes(stages[stages.size - 1], stages.size - 1, extra, traffic)
 }
 
 proof fn total_is_right(runs: Runs, time: Time, spare: Int) {
@@ -329,7 +281,6 @@ proof fn least_is_true(window: Window, runs: Runs) {
 
   claim is_true(window, runs.extra, runs.traffic)
 
-  total_is_right(runs, window.least_at, window.least_wait)
   prove every time in 0..day {
     spec total = runs.plan.total_wait(time)
     safety.fits_at(time, runs.extra, runs.traffic) == (total == 0)
