@@ -2,19 +2,23 @@
 
 Draws a rail timetable as an SVG chart, with time across the page and stations down it. Each train
 is a slanted line with its number along the slope. Conflicts are circled, and the departures at which
-one more train would fit are shaded green along its whole run.
+one more train would fit are shaded along its whole run: green, or yellow if it has to wait to be
+overtaken.
 
     stet build    # writes tmp/main
     tmp/main chart examples/late-evening.txt --out tmp/evening.svg
     tmp/main chart examples/late-evening.txt --from 23:50 --to 00:20 --scale 30 > tmp/midnight.svg
     tmp/main check examples/late-evening.txt
+    tmp/main path examples/late-evening.txt --at 23:00
 
 `chart` shows the hours in which trains run, unless you give `--from` and `--to`. The same time for
 both shows a whole day. `--scale` is in pixels for each minute. `check` lists the conflicts and the
-windows as text. Both read standard input if the timetable is `-`.
+windows as text. `path` prints the extra's run at the first departure that fits, from its written one
+on or from `--at`, ready to paste in place of the extra. All three read standard input if the
+timetable is `-`.
 
-The exit code is 1 if `check` finds a conflict, 2 for a mistake in the timetable or the command, and
-3 if the output can't be written.
+The exit code is 1 if `check` finds a conflict or `path` finds no room, 2 for a mistake in the
+timetable or the command, and 3 if the output can't be written. `path` needs a timetable with an extra.
 
 ## The timetable
 
@@ -43,12 +47,38 @@ The exit code is 1 if `check` finds a conflict, 2 for a mistake in the timetable
 - A train may run either way, over any part of the line. It passes a station that has one time. It
   also passes those that are left out, at a steady speed.
 - Times run on through midnight, and every train runs every day.
-- The extra keeps its running and stopping times, and is tried at every second of the day. It's drawn
-  dashed at the first time that fits, from its written departure on.
+- The extra keeps its running times, and its stopping times unless it has a `wait`. It's tried at
+  every second of the day, and drawn dashed at the first time that fits, from its written departure on.
 - `clearance 1m` sets how long a station's track stays taken after a train leaves. Without that line,
   it's the headway.
 - A `#` starts a comment at the start of a line, or when it stands alone. Before a digit it's part of
   a name, as in `Yard #2`. Anywhere else it's refused.
+
+## Letting the extra wait
+
+    extra X1 Stopping
+      wait 10m                     # This comes next after `extra`, and is written like a headway.
+      06:00        Ash
+      06:15 06:16  Birch Cross
+      06:31        Cedar
+
+The extra may then stand longer than written, by up to that much in all. It waits only at its stops,
+which are the stations between its first and last where it leaves later than it arrives, and it holds
+a track while it does. A `wait` is refused if there's no stop, or if it could make one 12 hours or more.
+
+Of the runs that fit from one departure, the extra takes the one that leaves every stop earliest. A
+window is a longest span of departures that all fit without waiting, or that all fit only by waiting.
+`check` gives the second kind its least total wait, and its first departure with that wait:
+
+    05:57:00 to 06:02:00  least wait 5m at 06:02:00
+
+`chart` shades it yellow along the runs that its departures take. The band parts where they go each
+side of a train, and narrows to a line where they all wait for the same one. `path` shows the waits:
+
+    train X1 Stopping
+      06:00:00 Ash
+      06:15:00 06:23:00 Birch Cross # waits 7m
+      06:38:00 Cedar
 
 ## What's a conflict
 
@@ -63,12 +93,12 @@ The line has one track for each direction, so only trains that run the same way 
 ## What's proved, and what's tested
 
 These are proved for every timetable that's accepted, to the second and across midnight.
-src/safety.stet and src/meaning.stet define the terms.
+src/safety.stet, src/meaning.stet and src/windows.stet define the terms.
 
 - **The timetable.** Its stations are in order of distance. Each train has a time at every station on
   its run, keeps to one direction, and takes at least a second from one to the next. So two trains
   are held to share a track exactly where they run the same way over the same ground. A passing time
-  that's worked out is the nearest second at a steady speed.
+  that's worked out is the nearest second at a steady speed. No `wait` can make a stop 12 hours long.
 - **The searches.** Every train that's too close, every overtake between stations and every train that
   finds no free track is found, and nothing else is. A close train is paired with the one just ahead
   of it, and a train with no track with one that's in its way.
@@ -83,26 +113,35 @@ src/safety.stet and src/meaning.stet define the terms.
 - **The exit code.** If `check` can read the timetable and print its report, it exits with 0 exactly
   if all trains on a track stay a headway apart and each finds a free track at each station.
   Otherwise it exits with 1.
-- **The windows.** A departure is in a window if, and only if, the extra stays a headway from every
-  train on each stretch between stations, and has a free track for all of its time at each station.
-- **The extra.** If any departure fits, the extra is moved to the first that does, from its written
-  one on. It keeps its running and stopping times, and conflicts with nothing at its new times.
+- **The windows.** A departure is in a window if, and only if, some waits within the allowance let the
+  extra stay a headway from every train on each stretch between stations, and have a free track for
+  all of its time at each station. A window is said to need a wait exactly if its departures don't
+  fit without one. Its least wait is the least that any of them needs, at the first that needs it.
+- **The extra.** If any departure fits, the run that's drawn or printed is at the first that does,
+  from its written one or `--at` on. It keeps its running times, shortens no stop, waits only at stops,
+  stays within the allowance, and conflicts with nothing at its new times. No run that fits from that
+  departure leaves any station sooner, or arrives sooner.
 
 The proofs start at the timetable as it was read, and stop short of the text that's printed. These
 are only tested:
 
 - That the timetable that's read is the one that was written, that a good one is accepted, and that a
   mistake is refused with its line number.
-- The words for conflicts and windows, including the time at which a track is free, and their order.
-  Also that conflicts at one spot share a mark, and that a window isn't split in two.
+- The words for conflicts, windows and waits, including the time at which a track is free, and their
+  order. Also that conflicts at one spot share a mark, and that a window isn't split in two.
+- The text that `path` prints, that it's accepted with no new conflict when it's pasted back, and
+  `path`'s exit code.
 - Turning times and distances into pixels, and writing the SVG. That covers the circles' colours, the
-  shaded bands, the lines of the trains and the extra, their numbers and the grid.
+  shaded bands and where they part, the lines of the trains and the extra, their numbers and the grid.
 
 test/model.py runs the built program on 300 random timetables, some with stations left out or with
 runs of over a day. It reads back each report, and the chart in four views, and compares them with a
-separate model. test/lettering.py checks that names have room on the page. Both need python3.
+separate model. test/waits.py does the same for 74 with a `wait`, and pastes their paths back.
+test/lettering.py checks that names have room on the page. The scripts need python3.
 
 It isn't proved that the program never stops on a bug: indexes and arithmetic are checked as it runs.
 
-A thousand trains through 50 stations take a second or two. The time grows with the square of the
-number of trains.
+A thousand trains through 50 stations take a second or two, with `wait 2h` or without. The time grows
+with the square of the number of trains. A `wait` takes 0.7 MB of memory for each of the extra's
+stops, and its chart grows with each place where a band parts, so it can be very large if there are
+hundreds of stops or the headway is only a few seconds.
