@@ -64,7 +64,8 @@ timetable or the command, and 3 if the output can't be written. `path` needs a t
 
 The extra may then stand longer than written, by up to that much in all. It waits only at its stops,
 which are the stations between its first and last where it leaves later than it arrives, and it holds
-a track while it does. A `wait` is refused if there's no stop, or if it could make one 12 hours or more.
+a track while it does. A `wait` is refused if there's no stop, or if it could make one last 12 hours
+or more.
 
 Of the runs that fit from one departure, the extra takes the one that leaves every stop earliest. A
 window is a longest span of departures that all fit without waiting, or that all fit only by waiting.
@@ -126,7 +127,7 @@ The proofs start at the timetable as it was read, and stop short of the text tha
 are only tested:
 
 - That the timetable that's read is the one that was written, that a good one is accepted, and that a
-  mistake is refused with its line number.
+  mistake is refused with its line number. Also which of the extra's stations count as its stops.
 - The words for conflicts, windows and waits, including the time at which a track is free, and their
   order. Also that conflicts at one spot share a mark, and that a window isn't split in two.
 - The text that `path` prints, that it's accepted with no new conflict when it's pasted back, and
