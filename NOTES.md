@@ -1,9 +1,7 @@
 # Notes
 
 ## Open questions about the spec
-- **Should `path` show a name's control characters on a terminal?** `check` replaces them, and marks
-  that change the direction of text, with U+FFFD. A name that's changed can't be pasted back, so
-  `path` does that only on a terminal. In a file or a pipe, names are exactly as they were written.
+None.
 
 ## Rules that must always hold
 1. A train that runs less than the headway behind another is flagged, to the whole second, and across
@@ -20,10 +18,12 @@
 8. A train has a time at every station on its run, in one direction, and at least a second apart.
 9. The extra is drawn and printed at the first departure that fits. Its run keeps the running times,
    shortens no stop, waits only at stops and stays within the allowance. No run that fits from that
-   departure leaves any stop sooner, or arrives sooner.
+   departure leaves any stop sooner, or arrives sooner. With `--round`, only round runs count.
 10. What `path` prints, pasted in place of the extra, is accepted and adds no conflict.
 11. A window is shaded along the runs that its departures take and nowhere else, so no band lies
     across an overtaking train between stations.
+12. With `--round`, every time printed for the extra's first and last stations and its stops is round.
+13. Without `--round`, or with `--round 1s`, every second counts as round, and the answers are the same.
 
 ## Other rules
 - Single-track and four-track sections can't be described. Any train may use any of its direction's
@@ -54,5 +54,12 @@
   midnight. A window that lasts all day starts at 00:00:00.
 - `path` writes both times at a station whose name starts like a time, such as `1:2 Junction`, even if
   they're the same. With one, the name would be read as the second.
+- `check` replaces a name's control characters, and marks that change the direction of text, with
+  U+FFFD. `path` does that only on a terminal, so that a file or a pipe can be pasted back.
+- If a time that's rounded up would cause a conflict, or a wait beyond the allowance, `path --round`
+  goes on to the next round run that fits. If there's none it exits with 1, even if a run with odd
+  seconds would fit, and adds that only round times were tried.
+- `--round` needs both written times to be round at the extra's first and last stations and its stops.
+  The allowance needn't be round.
 - `chart` exits with 0 even if there are conflicts, and refuses to save over any file that holds a
   timetable.
