@@ -8,6 +8,11 @@ pub const day = 86_400
 // Seconds since midnight.
 pub type Time = Int where 0 <= it < day
 
+// The seconds between round times. It divides a minute, so they keep in step across midnight.
+pub type Step = Int where 1 <= it <= minute and minute % it == 0
+
+pub fn is_round(time: Time, step: Step) -> Bool { time % step == 0 }
+
 // Returns how long it is from `from` until the clock next shows `to`.
 pub fn elapsed(from: Time, to: Time) -> Int {
   claim 0 <= result < day

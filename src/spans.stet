@@ -1,5 +1,5 @@
 // Stretches of the day, and which seconds they cover between them.
-import ./clock { Time, day }
+import ./clock { Step, Time, day }
 
 // A span may run on past midnight. One that lasts a day or more covers every second.
 pub data Span { start: Time, length: Int } where length >= 1
@@ -26,6 +26,11 @@ pub fn deeper_than(spans: [Span], limit: Int) -> List<Span> {
   }
 
   runs(depths(spans).map(depth => depth > limit))
+}
+
+// Returns the stretches from each round time to the next, without either.
+pub fn between_steps(step: Step) -> List<Span> {
+  runs(List.filled_by(day, time => not clock.is_round(time, step)))
 }
 
 // Returns whether any span covers each second of the day.

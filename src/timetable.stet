@@ -1,7 +1,7 @@
 // A line, its trains and its rules, as the planner supplied them.
 part proofs/timetable
 
-import ./clock { Time }
+import ./clock { Step, Time }
 import ./spans { Span }
 
 // A headway or a clearance, in seconds. Trains repeat daily, so none can be over 12 hours apart.
@@ -297,7 +297,8 @@ pub fn Timetable.stays(self) -> List<Stay> {
   stays
 }
 
-// All that an extra train has to fit around, and how long it may wait to do so.
+// All that an extra train has to fit around, how long it may wait to do so, and the step that its
+// times keep to.
 pub data Traffic {
   legs: List<Leg>,
   stays: List<Stay>,
@@ -305,12 +306,13 @@ pub data Traffic {
   headway: Margin,
   clearance: Margin,
   allowance: Allowance,
+  step: Step,
 }
 
-pub fn Timetable.traffic(self) -> Traffic {
+pub fn Timetable.traffic(self, step: Step = 1) -> Traffic {
   claim result.legs == @legs() and result.stays == @stays() and result.stations == @stations
   claim result.headway == @headway and result.clearance == @clearance
-  claim result.allowance == @allowance
+  claim result.allowance == @allowance and result.step == step
 
   Traffic {
     legs: @legs(),
@@ -319,5 +321,6 @@ pub fn Timetable.traffic(self) -> Traffic {
     headway: @headway,
     clearance: @clearance,
     allowance: @allowance,
+    step,
   }
 }

@@ -2,7 +2,7 @@
 // departures, and the windows are what's left of the day, or can be got round by waiting.
 part proofs/windows
 
-import ./clock { Time, day }
+import ./clock { Step, Time, day }
 import ./safety
 import ./spans { Span, cover }
 import ./timetable {
@@ -57,11 +57,12 @@ pub type Runs {
 }
   claim @plan.allowance == @traffic.allowance and describe(@plan.stages, @extra, @traffic)
 
-pub fn Runs.new(timetable: Timetable, extra: Train) -> Runs {
+// The extra's written times have to be round already, at its first and last stations and its stops.
+pub fn Runs.new(timetable: Timetable, extra: Train, step: Step = 1) -> Runs {
   proved require timetable.extra == extra
-  claim result.extra == extra and result.traffic == timetable.traffic()
+  claim result.extra == extra and result.traffic == timetable.traffic(step)
 
-  traffic = timetable.traffic()
+  traffic = timetable.traffic(step)
   plan = Plan(stages_of(extra, traffic), traffic.allowance)
   Runs { extra, plan, traffic: proof_only(traffic) }
 }
@@ -170,14 +171,16 @@ fn stages_of(extra: Train, traffic: Traffic) -> List<Stage> {
 
   legs = extra.legs(0)
   stays = extra.stays(0)
-  List.filled_by(stays.size, at => Stage {
-    may_wait: traffic.allowance > 0 and extra.stops_at(at),
-    no_track: ruled_out_at_station(stays[at], extra.departure(), traffic),
-    no_way_on: if legs.get(at) is some(leg) {
-      ruled_out_on_track(leg, extra.departure(), traffic.legs, traffic.headway)
-    } else {
-      []
-    },
+  not_round = spans.between_steps(traffic.step)
+  List.filled_by(stays.size, at => {
+    may_wait = traffic.allowance > 0 and extra.stops_at(at)
+    no_track = ruled_out_at_station(stays[at], extra.departure(), traffic)
+    leg = legs.get(at) else return Stage { may_wait, no_track, no_way_on: [] }
+    var no_way_on = ruled_out_on_track(leg, extra.departure(), traffic.legs, traffic.headway)
+
+    // Wherever it can choose when to leave, it has to choose a round time. The rest follow.
+    if at == 0 or may_wait { no_way_on.extend(not_round) }
+    Stage { may_wait, no_track, no_way_on }
   })
 }
 

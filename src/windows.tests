@@ -83,6 +83,47 @@ test "a window can last all day, and a tie for its least wait goes to the first 
     == ["00:00:00-23:59:59 (2h49m at 05:50:00)"]
 }
 
+// Returns when the extra leaves each station, on its first run in whole minutes.
+fn round_run_among(trains: Str) -> Text? {
+  timetable = samples.with_trains(trains)
+  extra = timetable.extra else panic("the test has an extra")
+  run = try Runs(timetable, extra, step: 60).first_from(extra.departure())
+  run.calls.map(call => clock.time_text(call.leaves)).join(" ")
+}
+
+test "a round departure has to fit too, so a gap with no round time in it is passed over" {
+  trains = "extra X; 23:58 Ash; 00:08 Birch; train A; 23:56:20 Ash; 00:06:20 Birch; train B;"
+  expect round_run_among(trains + "00:03 Ash; 00:13 Birch") == "00:00:00 00:10:00"
+  expect round_run_among(trains + "00:02:59 Ash; 00:12:59 Birch") == "00:06:00 00:16:00"
+}
+
+test "a round wait has to be within the allowance" {
+  train = "train A; 06:10:20 Ash; 06:30:20 Cedar; extra X;"
+  calls = "; 06:00 Ash; 06:15 06:16 Birch; 06:31 Cedar"
+  expect round_run_among(train + "wait 8m" + calls) == "06:00:00 06:24:00 06:39:00"
+  expect round_run_among(train + "wait 7m59s" + calls) == "06:01:00 06:24:00 06:39:00"
+}
+
+test "a round wait needs a track until it ends" {
+  trains = """
+    clearance 1s; train A; 06:10:20 Ash; 06:30:20 Cedar; train B; 06:23:30 06:40 Birch; 06:55 Cedar
+    extra X; wait 10m; 06:00 Ash; 06:15 06:16 Birch; 06:31 Cedar; train C;
+    """
+  expect round_run_among(trains + "06:24:01 06:50 Birch; 07:05 Cedar")
+    == "06:00:00 06:24:00 06:39:00"
+  expect round_run_among(trains + "06:24:00 06:50 Birch; 07:05 Cedar")
+    == "06:26:00 06:43:00 06:58:00"
+}
+
+// To the second, it would wait 20s at Birch and 1m40s at Cedar.
+test "a round wait can shorten the next one" {
+  trains = """
+    clearance 1s; train A; 06:13:20 Birch; 06:28:20 Cedar; train B; 06:31 Cedar; 06:46 Dale
+    extra X; wait 2m; 06:00 Ash; 06:15 06:16 Birch; 06:31 06:32 Cedar; 06:47 Dale
+    """
+  expect round_run_among(trains) == "06:00:00 06:17:00 06:34:00 06:49:00"
+}
+
 fn is_free_of_conflicts(text: Str) -> Bool { conflicts.find(reader.parse(text)).is_empty() }
 
 // The two searches share no logic, so each is a check on the other.
