@@ -4,7 +4,7 @@ import io
 import printf
 import system
 import ./chart { View }
-import ./clock { Time }
+import ./clock { Step, Time }
 import ./findings
 import ./frame { Scale }
 import ./reader
@@ -31,10 +31,12 @@ data ChartOptions {
 } where (from is none) == (to is none), "--from and --to go together"
 
 data PathOptions {
-  at: TimeOption?,  // look from this departure on, and not from the written one
+  at: TimeOption?,     // look from this departure on, and not from the written one
+  round: StepOption?,  // leave the first station and each stop at round times, such as each 30s
 }
 
 data TimeOption { time: Time }
+data StepOption { step: Step }
 
 Command is cli.Cli
 
@@ -42,7 +44,7 @@ ChartOptions is cli.Cli {
   out as "-o --out FILE", from as "--from HH:MM", to as "--to HH:MM", scale as "--scale PIXELS"
 }
 
-PathOptions is cli.Cli { at as "--at HH:MM[:SS]" }
+PathOptions is cli.Cli { at as "--at HH:MM[:SS]", round as "--round STEP" }
 
 TimeOption is Shown {
   fn text(self) -> Text { clock.time_text(@time) }
@@ -51,6 +53,17 @@ TimeOption is Shown {
 TimeOption is FromText {
   misfit = "must be a time from 00:00 to 23:59:59"
   fn read(text: Str) -> TimeOption? { TimeOption { time: try clock.parse_time(text) } }
+}
+
+StepOption is Shown {
+  fn text(self) -> Text { clock.length_text(@step) }
+}
+
+StepOption is FromText {
+  misfit = "must divide a minute evenly, as 15s, 30s and 1m do"
+  fn read(text: Str) -> StepOption? {
+    StepOption { step: try Step.of(try clock.parse_length(text)) }
+  }
 }
 
 // Each case holds the message for the user.
@@ -91,14 +104,22 @@ fn print_path(file: cli.FileOrDash, options: PathOptions) -> u8 {
   // The run that's written out is the first that fits the timetable's own extra.
   claim before report.path_lines(printed, written, loaded) {
     wanted = options.at?.time else written.departure()
-    loaded.extra == written and windows.is_first_fit(printed, wanted, written, loaded.traffic())
+    traffic = loaded.traffic(options.round?.step else 1)
+    loaded.extra == written and windows.is_first_fit(printed, wanted, written, traffic)
   }
 
   timetable = load(file)
   extra = timetable.extra
     else fail Failure.bad_input("{name_of(file)}: there's no `extra` train to find a path for")
-  found = Runs(timetable, extra).first_from(options.at?.time else extra.departure())
-    else fail Failure.no_room(report.no_room(timetable, extra))
+  step = options.round?.step else 1
+  if extra.first_not_round(step) is some(call) {
+    station = timetable.stations[call.station].name
+    needs = "needs the extra's written times at {station} to be round"
+    fail Failure.bad_input("{name_of(file)}: --round {clock.length_text(step)} {needs}")
+  }
+
+  found = Runs(timetable, extra, step).first_from(options.at?.time else extra.departure())
+    else fail Failure.no_room(report.no_room(timetable, extra, step))
   var lines = report.path_lines(found, extra, timetable)
 
   // Names mustn't be able to control a terminal. Anywhere else they stay exact, to be pasted.

@@ -1,7 +1,7 @@
 // Writes the findings as plain text.
 import printf
 import unicode
-import ./clock
+import ./clock { Step }
 import ./findings { Findings, Room }
 import ./reader
 import ./spans { Span }
@@ -55,9 +55,10 @@ pub fn room_summary(timetable: Timetable, room: Room) -> Text {
   "Extra train {extra.number} can leave {origin} in {count}. {verdict}{waiting}."
 }
 
-pub fn no_room(timetable: Timetable, extra: Train) -> Text {
+pub fn no_room(timetable: Timetable, extra: Train, step: Step = 1) -> Text {
   origin = timetable.stations[extra.calls[0].station].name
-  "Extra train {extra.number} can't leave {origin} at any time of day."
+  caveat = if step > 1 { " Only round times were tried." } else { "" }
+  "Extra train {extra.number} can't leave {origin} at any time of day.{caveat}"
 }
 
 pub fn window_text(window: Window) -> Text {

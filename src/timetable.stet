@@ -77,6 +77,18 @@ pub fn Train.stops_at(self, at: Int) -> Bool {
   0 < at < @calls.size - 1 and @calls[at].leaves != @calls[at].arrives
 }
 
+// Returns the first call with a time that isn't round, apart from those that the train only passes.
+pub fn Train.first_not_round(self, step: Step) -> Call? {
+  for at, call in @calls {
+    if 0 < at < @calls.size - 1 and not @stops_at(at) { continue }
+    if not (clock.is_round(call.arrives, step) and clock.is_round(call.leaves, step)) {
+      return call
+    }
+  }
+
+  none
+}
+
 // Whether each stop would still be under half a day, if the whole allowance were spent there.
 pub spec fn Train.can_spend(self, allowance: Int) -> Bool {
   every at, call in @calls {
