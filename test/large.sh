@@ -54,3 +54,16 @@ grep -q '<polygon class="window waiting"' busy.svg
 { sed '/^extra/,$d' busy; "$PROGRAM" path busy; } > pasted
 "$PROGRAM" check pasted > report
 grep -q '1,001 trains, headway 30s, no conflicts' report
+
+# The same in round times, with the extra's written times moved to even seconds.
+{
+  sed '/^wait/q' busy
+  awk 'function clock(t) { return sprintf("%02d:%02d:%02d", t / 3600, t / 60 % 60, t % 60) }
+    BEGIN { for (at = 0; at < 50; at++) print clock(at * 124), clock(at * 124 + 2), "S" at }'
+} > even
+"$PROGRAM" path even --round 2s > run
+grep -q waits run
+[ "$(grep -c ':.[02468] ..:..:.[02468] S' run)" = 50 ]
+{ sed '/^extra/,$d' even; cat run; } > pasted
+"$PROGRAM" check pasted > report
+grep -q '1,001 trains, headway 30s, no conflicts' report

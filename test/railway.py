@@ -206,15 +206,23 @@ def totals_to_try(line, run, others, allowance):
     return sorted(total for total in totals if 0 < total <= allowance)
 
 
-def earliest_run(line, trains, extra, allowance, departure):
+def not_round(train, step):
+    """Returns the calls that should be at round times and aren't."""
+    calls = [train[0], *stops_of(train), train[-1]]
+    return [call for call in calls if call.arrives % step or call.leaves % step]
+
+
+def earliest_run(line, trains, extra, allowance, departure, step=1):
     """Tries the waits at each stop in turn, shortest first. Returns None if no choice fits."""
+    if departure % step:
+        return None
     moved = leaving_at(extra, departure)
     if fits(line, trains, extra, departure):
         return moved
     if not allowance:
         return None
     others = runs_near(line, moved + later(moved, allowance), trains)
-    totals = totals_to_try(line, moved, others, allowance)
+    totals = range(allowance + 1) if step > 1 else totals_to_try(line, moved, others, allowance)
 
     @lru_cache(None)
     def rest_from(at, waited):
@@ -226,6 +234,8 @@ def earliest_run(line, trains, extra, allowance, departure):
             held = Call(call.station, call.arrives + waited, call.leaves + total)
             if not has_track_throughout(line, held, others):
                 return None
+            if call in stops_of(moved) and held.leaves % step:
+                continue
             if keeps_apart(line, later(moved[at : at + 2], total), others):
                 if (rest := rest_from(at + 1, total)) is not None:
                     return [held] + rest

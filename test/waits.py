@@ -84,12 +84,16 @@ def check_path(timetable, wanted, windows, conflicts):
     if first is None:
         assert result.returncode == 1 and result.stderr and not result.stdout
         return
+    check_printed(timetable, result, timetable.run_from(first), conflicts)
+
+
+def check_printed(timetable, result, run, conflicts):
     rows = ["train X"]
-    for call, written in zip(timetable.run_from(first), timetable.extra):
+    for call, written in zip(run, timetable.extra):
         times = " ".join(clock(time) for time in sorted({call.arrives, call.leaves}))
         wait = (call.leaves - call.arrives) - (written.leaves - written.arrives)
         rows.append(f"  {times} S{call.station}" + (f" # waits {length_text(wait)}" if wait else ""))
-    assert (result.returncode, result.stdout.splitlines()) == (0, rows), f"from {clock(wanted)}"
+    assert (result.returncode, result.stdout.splitlines()) == (0, rows), f"{result.args} gave {result.stdout}"
     seen["a run with two waits"] += result.stdout.count("waits") > 1
 
     pasted = timetable.text().partition("extra X")[0] + result.stdout
@@ -124,4 +128,5 @@ def main():
     assert all(seen[case] >= 5 for case in CASES), f"some cases are seldom tried: {seen}"
 
 
-main()
+if __name__ == "__main__":
+    main()
