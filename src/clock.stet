@@ -11,7 +11,16 @@ pub type Time = Int where 0 <= it < day
 // The seconds between round times. It divides a minute, so they keep in step across midnight.
 pub type Step = Int where 1 <= it <= minute and minute % it == 0
 
-pub fn is_round(time: Time, step: Step) -> Bool { time % step == 0 }
+pub spec fn is_on_step(time: Int, step: Step) -> Bool {
+  opaque
+  time.floor_mod(step) == 0
+}
+
+pub fn is_round(time: Time, step: Step) -> Bool {
+  claim result == is_on_step(time, step)
+
+  time % step == 0
+}
 
 // Returns how long it is from `from` until the clock next shows `to`.
 pub fn elapsed(from: Time, to: Time) -> Int {

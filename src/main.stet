@@ -108,6 +108,11 @@ fn print_path(file: cli.FileOrDash, options: PathOptions) -> u8 {
     loaded.extra == written and windows.is_first_fit(printed, wanted, written, traffic)
   }
 
+  // With --round, no time at its ends or its stops has odd seconds.
+  claim before report.path_lines(printed, _, _) {
+    if options.round is some(option) { printed.is_round(option.step) }
+  }
+
   timetable = load(file)
   extra = timetable.extra
     else fail Failure.bad_input("{name_of(file)}: there's no `extra` train to find a path for")

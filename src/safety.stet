@@ -189,7 +189,9 @@ pub spec fn fits_at(time: Time, train: Train, traffic: Traffic) -> Bool {
 
 // Whether the extra may run like this, and then conflicts with nothing at the run's own times.
 pub spec fn is_possible(run: Train, allowance: Int, extra: Train, traffic: Traffic) -> Bool {
-  run.runs_like(extra, allowance) and fits_at(run.departure(), run, traffic)
+  run.runs_like(extra, allowance)
+    and run.is_round(traffic.step)
+    and fits_at(run.departure(), run, traffic)
 }
 
 pub spec fn fits_waiting(time: Time, allowance: Int, extra: Train, traffic: Traffic) -> Bool {

@@ -30,6 +30,8 @@ pub fn deeper_than(spans: [Span], limit: Int) -> List<Span> {
 
 // Returns the stretches from each round time to the next, without either.
 pub fn between_steps(step: Step) -> List<Span> {
+  claim every time in 0..day { cover(result, time) == not clock.is_on_step(time, step) }
+
   runs(List.filled_by(day, time => not clock.is_round(time, step)))
 }
 

@@ -77,8 +77,29 @@ pub fn Train.stops_at(self, at: Int) -> Bool {
   0 < at < @calls.size - 1 and @calls[at].leaves != @calls[at].arrives
 }
 
+// Whether its times here are round, or needn't be because it only passes.
+pub spec fn Train.is_round_at(self, at: Int, step: Step) -> Bool {
+  call = @calls.get(at) else return false
+  if at == 0 or at == @calls.size - 1 or call.arrives != call.leaves {
+    clock.is_on_step(call.arrives, step) and clock.is_on_step(call.leaves, step)
+  }
+}
+
+pub spec fn Train.is_round(self, step: Step) -> Bool {
+  every at in 0..@calls.size { @is_round_at(at, step) }
+}
+
 // Returns the first call with a time that isn't round, apart from those that the train only passes.
 pub fn Train.first_not_round(self, step: Step) -> Call? {
+  claim (result is none) == @is_round(step)
+  claim if result is some(found) {
+    any at, call in @calls {
+      call == found
+        and not @is_round_at(at, step)
+        and every before in 0..at { @is_round_at(before, step) }
+    }
+  }
+
   for at, call in @calls {
     if 0 < at < @calls.size - 1 and not @stops_at(at) { continue }
     if not (clock.is_round(call.arrives, step) and clock.is_round(call.leaves, step)) {

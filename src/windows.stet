@@ -7,7 +7,7 @@ import ./safety
 import ./spans { Span, cover }
 import ./timetable {
   Leg, Margin, Place, Station, Stay, Timetable, Traffic, Train, has_a_run, is_delayed_by_its_waits,
-  waits_of, waits_only_grow,
+  stays_round, waits_of, waits_only_grow,
 }
 import ./waiting { Plan, Stage, can_finish, is_way, later }
 
@@ -57,9 +57,8 @@ pub type Runs {
 }
   claim @plan.allowance == @traffic.allowance and describe(@plan.stages, @extra, @traffic)
 
-// The extra's written times have to be round already, at its first and last stations and its stops.
 pub fn Runs.new(timetable: Timetable, extra: Train, step: Step = 1) -> Runs {
-  proved require timetable.extra == extra
+  proved require timetable.extra == extra and extra.is_round(step)
   claim result.extra == extra and result.traffic == timetable.traffic(step)
 
   traffic = timetable.traffic(step)
@@ -135,9 +134,11 @@ fn wait_from(departure: Time, plan: Plan) -> Int {
   plan.total_wait(departure) else panic("every departure in a window fits")
 }
 
-// Whether each stage has just the times at which the extra, as it's written, doesn't fit there.
+// Whether each stage has just the times at which the extra, as it's written, doesn't fit there,
+// and those that it may not choose because they aren't round.
 spec fn describe(stages: [Stage], extra: Train, traffic: Traffic) -> Bool {
   extra.can_spend(traffic.allowance)
+    and extra.is_round(traffic.step)
     and stages.size == extra.calls.size
     and every at, stage in stages { describes(stage, at, extra, traffic) }
 }
@@ -147,7 +148,7 @@ spec fn describes(stage: Stage, at: Int, extra: Train, traffic: Traffic) -> Bool
   stage.may_wait == (traffic.allowance > 0 and extra.stops_at(at))
     and are_without_track(stage.no_track, stay, extra.departure(), traffic)
     and if extra.legs(0).get(at) is some(leg) {
-      are_without_way(stage.no_way_on, leg, extra.departure(), traffic)
+      are_without_way(stage.no_way_on, leg, at == 0 or stage.may_wait, extra.departure(), traffic)
     } else {
       stage.no_way_on.is_empty()
     }
@@ -159,14 +160,22 @@ spec fn are_without_track(times: [Span], stay: Stay, departure: Time, traffic: T
   }
 }
 
-spec fn are_without_way(times: [Span], leg: Leg, departure: Time, traffic: Traffic) -> Bool {
+spec fn are_without_way(
+  times: [Span],
+  leg: Leg,
+  can_choose: Bool,
+  departure: Time,
+  traffic: Traffic,
+) -> Bool {
   every time in 0..day {
-    cover(times, time) == not safety.leg_fits(leg, time - departure, traffic.legs, traffic.headway)
+    is_odd = can_choose and not clock.is_on_step(time, traffic.step)
+    cover(times, time)
+      == (is_odd or not safety.leg_fits(leg, time - departure, traffic.legs, traffic.headway))
   }
 }
 
 fn stages_of(extra: Train, traffic: Traffic) -> List<Stage> {
-  proved require extra.can_spend(traffic.allowance)
+  proved require extra.can_spend(traffic.allowance) and extra.is_round(traffic.step)
   claim describe(result, extra, traffic)
 
   legs = extra.legs(0)

@@ -99,3 +99,107 @@ pub proof fn waits_only_grow(written: Train, waited: [Int], from: Int, to: Int) 
 
   if from < to { waits_only_grow(written, waited, from, to - 1) }
 }
+
+// So a step of one second rules out no run, and leaves every answer as it is with no step.
+pub proof fn every_second_is_round(train: Train) { claim train.is_round(1) }
+
+// A round time of the written train is still round just if the departure that it goes with is.
+proof fn moves_in_step(due: Time, departure: Time, time: Time, waited: Int, step: Step) {
+  require clock.is_on_step(due, step) and clock.is_on_step(departure, step)
+  claim clock.is_on_step((due + (time - departure) + waited).floor_mod(clock.day), step)
+      == clock.is_on_step((time + waited).floor_mod(clock.day), step) by {
+    cases step
+  }
+}
+
+// Whether, having waited this long, it runs on like a train that departed at a round time.
+pub spec fn is_in_step(run: Train, waited: Int, step: Step) -> Bool {
+  clock.is_on_step((run.departure() + waited).floor_mod(clock.day), step)
+}
+
+proof fn call_moves_in_step(
+  run: Train,
+  written: Train,
+  allowance: Int,
+  waited: [Int],
+  at: Int,
+  step: Step,
+) {
+  require run.runs_like(written, allowance) and run.has_waited(waited, written)
+  require written.is_round(step) and 0 <= at < run.calls.size
+  claim run.is_round_at(at, step)
+    == if at == 0 or at == run.calls.size - 1 or written.stops_at(at) {
+      is_in_step(run, waited[at], step) and is_in_step(run, waited[at + 1], step)
+    }
+
+  is_delayed_by_its_waits(run, written, allowance, waited)
+  prove written.is_round_at(0, step) and written.is_round_at(at, step)
+  if at == 0 or at == run.calls.size - 1 or written.stops_at(at) {
+    moves_in_step(written.calls[at].arrives, written.departure(), run.departure(), waited[at], step)
+    moves_in_step(
+      written.calls[at].leaves,
+      written.departure(),
+      run.departure(),
+      waited[at + 1],
+      step,
+    )
+  }
+}
+
+// Whether it leaves at a round time wherever it can choose when to.
+pub spec fn leaves_in_step(
+  run: Train,
+  written: Train,
+  allowance: Int,
+  waited: [Int],
+  step: Step,
+) -> Bool {
+  waited.size == written.calls.size + 1 and every at in 0..written.calls.size {
+    if at == 0 or allowance > 0 and written.stops_at(at) { is_in_step(run, waited[at + 1], step) }
+  }
+}
+
+proof fn keeps_in_step(
+  run: Train,
+  written: Train,
+  allowance: Int,
+  waited: [Int],
+  at: Int,
+  step: Step,
+) {
+  require written.can_wait(waited) and waited[written.calls.size] <= allowance
+  require leaves_in_step(run, written, allowance, waited, step) and 0 <= at <= written.calls.size
+  decreases at
+  claim is_in_step(run, waited[at], step)
+
+  prove waited[1] == 0
+
+  if at > 0 {
+    keeps_in_step(run, written, allowance, waited, at - 1, step)
+    waits_only_grow(written, waited, 0, at - 1)
+    waits_only_grow(written, waited, at, written.calls.size)
+  }
+}
+
+pub proof fn stays_round(run: Train, written: Train, allowance: Int, waited: [Int], step: Step) {
+  require run.runs_like(written, allowance) and run.has_waited(waited, written)
+  require written.is_round(step)
+  claim run.is_round(step) == leaves_in_step(run, written, allowance, waited, step)
+
+  is_delayed_by_its_waits(run, written, allowance, waited)
+  if leaves_in_step(run, written, allowance, waited, step) {
+    prove every at in 0..run.calls.size { run.is_round_at(at, step) } by {
+      call_moves_in_step(run, written, allowance, waited, at, step)
+      keeps_in_step(run, written, allowance, waited, at, step)
+      keeps_in_step(run, written, allowance, waited, at + 1, step)
+    }
+  }
+
+  if run.is_round(step) {
+    prove every at in 0..written.calls.size {
+      if at == 0 or written.stops_at(at) { is_in_step(run, waited[at + 1], step) }
+    } by {
+      call_moves_in_step(run, written, allowance, waited, at, step)
+    }
+  }
+}

@@ -90,6 +90,14 @@ spec fn call_fits(run: Train, at: Int, traffic: Traffic) -> Bool {
     }
 }
 
+// Whether the run fits at this call, and leaves it at a round time if it has the choice.
+spec fn call_is_right(run: Train, waited: Int, at: Int, stage: Stage, traffic: Traffic) -> Bool {
+  call_fits(run, at, traffic)
+    and if at == 0 or stage.may_wait {
+      clock.is_on_step(later(run.departure(), waited), traffic.step)
+    }
+}
+
 proof fn call_fits_if_allowed(
   run: Train,
   waited: [Int],
@@ -100,7 +108,7 @@ proof fn call_fits_if_allowed(
 ) {
   require 0 <= at < extra.calls.size and describes(stage, at, extra, traffic)
   require run.runs_like(extra, traffic.allowance) and run.has_waited(waited, extra)
-  claim call_fits(run, at, traffic)
+  claim call_is_right(run, waited[at + 1], at, stage, traffic)
     == stage.allows(later(run.departure(), waited[at]), waited[at + 1] - waited[at])
 
   is_delayed_by_its_waits(run, extra, traffic.allowance, waited)
@@ -121,10 +129,12 @@ proof fn call_fits_if_allowed(
 proof fn fits_if_a_way(run: Train, waited: [Int], stages: [Stage], extra: Train, traffic: Traffic) {
   require describe(stages, extra, traffic)
   require run.runs_like(extra, traffic.allowance) and run.has_waited(waited, extra)
-  claim safety.fits_at(run.departure(), run, traffic) == is_way(waited, run.departure(), stages)
+  claim (safety.fits_at(run.departure(), run, traffic) and run.is_round(traffic.step))
+    == is_way(waited, run.departure(), stages)
 
+  stays_round(run, extra, traffic.allowance, waited, traffic.step)
   prove every at in 0..stages.size {
-    call_fits(run, at, traffic)
+    call_is_right(run, waited[at + 1], at, stages[at], traffic)
       == stages[at].allows(later(run.departure(), waited[at]), waited[at + 1] - waited[at])
   } by {
     call_fits_if_allowed(run, waited, at, stages[at], extra, traffic)
@@ -220,6 +230,7 @@ proof fn fits_if_it_can_finish(runs: Runs, time: Time, spare: Int) {
 
 proof fn fits_if_unhindered(stages: [Stage], time: Time, extra: Train, traffic: Traffic) {
   require describe(stages, extra, traffic)
+  require clock.is_on_step(time, traffic.step)
   claim safety.fits_at(time, extra, traffic) == can_finish(stages, 0, time, 0)
 
   waiting.finishes_unhindered(stages, 0, time)
@@ -238,10 +249,16 @@ proof fn total_is_right(runs: Runs, time: Time, spare: Int) {
   require spare <= runs.plan.allowance
   claim safety.fits_waiting(time, spare, runs.extra, runs.traffic)
     == (runs.plan.total_wait(time) is some(total) and total <= spare)
-  claim safety.fits_at(time, runs.extra, runs.traffic) == (runs.plan.total_wait(time) == 0)
+  claim if runs.plan.total_wait(time) is some(total) {
+    safety.fits_at(time, runs.extra, runs.traffic) == (total == 0)
+  }
 
   fits_if_it_can_finish(runs, time, spare)
-  fits_if_unhindered(runs.plan.stages, time, runs.extra, runs.traffic)
+  if runs.plan.total_wait(time) is not none {
+    prove can_finish(runs.plan.stages, 0, time, runs.plan.allowance)
+    prove describes(runs.plan.stages[0], 0, runs.extra, runs.traffic)
+    fits_if_unhindered(runs.plan.stages, time, runs.extra, runs.traffic)
+  }
 }
 
 proof fn totals_are_right(runs: Runs) {
@@ -283,7 +300,9 @@ proof fn least_is_true(window: Window, runs: Runs) {
 
   prove every time in 0..day {
     spec total = runs.plan.total_wait(time)
-    safety.fits_at(time, runs.extra, runs.traffic) == (total == 0)
+    (if total is not none {
+      safety.fits_at(time, runs.extra, runs.traffic) == (total == 0)
+    })
       and safety.fits_waiting(time, window.least_wait, runs.extra, runs.traffic)
         == (total is some(seconds) and seconds <= window.least_wait)
       and safety.fits_waiting(time, window.least_wait - 1, runs.extra, runs.traffic)
