@@ -5,7 +5,7 @@ import ./marks { Mark }
 import ./meaning
 import ./safety
 import ./spans
-import ./timetable { Timetable, Traffic, Train, every_second_is_round }
+import ./timetable { Timetable, Traffic, Train }
 import ./windows { Runs, Window }
 
 // `next_fit` is the extra's run at the first departure that fits, from its written one on.
@@ -67,7 +67,6 @@ fn room_for(extra: Train, timetable: Timetable, day_starts: Time) -> Room {
   proved require timetable.extra == extra
   claim result.runs.extra == extra and is_right(result, timetable.traffic())
 
-  proof every_second_is_round(extra)
   runs = Runs(timetable, extra)
   found = runs.windows().sorted_by(window => clock.elapsed(day_starts, window.departures.last()))
   next_fit = runs.first_from(extra.departure())

@@ -70,6 +70,7 @@ pub proof fn is_delayed_by_its_waits(run: Train, written: Train, allowance: Int,
   claim written.can_wait(waited) and are_delayed(run.calls, written, run.departure(), waited)
   claim every at in 0..run.calls.size { run.wait_at(at, written) == waited[at + 1] - waited[at] }
 
+  // Running times are kept, so each call's delay follows from that of the call before it.
   prove every at in 0..run.calls.size { is_delayed_at(run, written, at) } by {
     delays_add_up(run, written, allowance, at)
   }
@@ -107,9 +108,7 @@ pub proof fn every_second_is_round(train: Train) { claim train.is_round(1) }
 proof fn moves_in_step(due: Time, departure: Time, time: Time, waited: Int, step: Step) {
   require clock.is_on_step(due, step) and clock.is_on_step(departure, step)
   claim clock.is_on_step((due + (time - departure) + waited).floor_mod(clock.day), step)
-      == clock.is_on_step((time + waited).floor_mod(clock.day), step) by {
-    cases step
-  }
+    == clock.is_on_step((time + waited).floor_mod(clock.day), step)
 }
 
 // Whether, having waited this long, it runs on like a train that departed at a round time.
@@ -133,7 +132,6 @@ proof fn call_moves_in_step(
     }
 
   is_delayed_by_its_waits(run, written, allowance, waited)
-  prove written.is_round_at(0, step) and written.is_round_at(at, step)
   if at == 0 or at == run.calls.size - 1 or written.stops_at(at) {
     moves_in_step(written.calls[at].arrives, written.departure(), run.departure(), waited[at], step)
     moves_in_step(
@@ -172,12 +170,9 @@ proof fn keeps_in_step(
   decreases at
   claim is_in_step(run, waited[at], step)
 
-  prove waited[1] == 0
-
   if at > 0 {
     keeps_in_step(run, written, allowance, waited, at - 1, step)
     waits_only_grow(written, waited, 0, at - 1)
-    waits_only_grow(written, waited, at, written.calls.size)
   }
 }
 
@@ -186,12 +181,10 @@ pub proof fn stays_round(run: Train, written: Train, allowance: Int, waited: [In
   require written.is_round(step)
   claim run.is_round(step) == leaves_in_step(run, written, allowance, waited, step)
 
-  is_delayed_by_its_waits(run, written, allowance, waited)
   if leaves_in_step(run, written, allowance, waited, step) {
     prove every at in 0..run.calls.size { run.is_round_at(at, step) } by {
       call_moves_in_step(run, written, allowance, waited, at, step)
       keeps_in_step(run, written, allowance, waited, at, step)
-      keeps_in_step(run, written, allowance, waited, at + 1, step)
     }
   }
 

@@ -286,7 +286,6 @@ pub proof fn no_way_is_ahead(plan: Plan, departure: Time, other: [Int], at: Int)
     spec leaves = later(departure, other[at])
     a_way_finishes(other, departure, plan.stages, at, plan.allowance)
     more_is_no_worse(plan.stages, at, leaves, plan.allowance - other[at], plan.allowance)
-    prove leads_on(plan.stages, at - 1, leaves, plan.allowance)
     waits_for_first_chance(plan, at - 1, time)
   }
 }

@@ -256,7 +256,6 @@ proof fn total_is_right(runs: Runs, time: Time, spare: Int) {
   fits_if_it_can_finish(runs, time, spare)
   if runs.plan.total_wait(time) is not none {
     prove can_finish(runs.plan.stages, 0, time, runs.plan.allowance)
-    prove describes(runs.plan.stages[0], 0, runs.extra, runs.traffic)
     fits_if_unhindered(runs.plan.stages, time, runs.extra, runs.traffic)
   }
 }
@@ -308,7 +307,6 @@ proof fn least_is_true(window: Window, runs: Runs) {
       and safety.fits_waiting(time, window.least_wait - 1, runs.extra, runs.traffic)
         == (total is some(less) and less < window.least_wait)
   } by {
-    total_is_right(runs, time, window.least_wait)
     total_is_right(runs, time, window.least_wait - 1)
   }
 }
