@@ -9,7 +9,7 @@ overtaken.
     tmp/main chart examples/late-evening.txt --out tmp/evening.svg
     tmp/main chart examples/late-evening.txt --from 23:50 --to 00:20 --scale 30 > tmp/midnight.svg
     tmp/main check examples/late-evening.txt
-    tmp/main path examples/late-evening.txt --at 23:00
+    tmp/main path examples/late-evening.txt --at 23:00 --round 30s
 
 `chart` shows the hours in which trains run, unless you give `--from` and `--to`. The same time for
 both shows a whole day. `--scale` is in pixels for each minute. `check` lists the conflicts and the
@@ -81,6 +81,21 @@ side of a train, and narrows to a line where they all wait for the same one. `pa
       06:15:00 06:23:00 Birch Cross # waits 7m
       06:38:00 Cedar
 
+## Round times
+
+`path --round STEP` has the extra leave its first station and each of its stops at round times, which
+are a whole number of steps after midnight. The step is written like a headway, and must divide a
+minute evenly, as `15s`, `30s` and `1m` do.
+
+Times are rounded up, and no further than it takes to fit. With `1m`, a departure at 06:13:20 moves on
+to 06:14:00, and a wait until 06:23:20 lasts until 06:24:00. The longer wait counts against the
+allowance. Later times follow, so a wait further on may get shorter. Times at stations that the extra
+only passes keep their odd seconds, and `--at` needn't be round.
+
+The times written for the extra at its first and last stations and at its stops must be round already.
+If one isn't, the step is refused, and the first such station is named. `check` and `chart` don't take
+`--round`.
+
 ## What's a conflict
 
 The line has one track for each direction, so only trains that run the same way can conflict.
@@ -122,6 +137,10 @@ src/safety.stet, src/meaning.stet and src/windows.stet define the terms.
   from its written one or `--at` on. It keeps its running times, shortens no stop, waits only at stops,
   stays within the allowance, and conflicts with nothing at its new times. No run that fits from that
   departure leaves any station sooner, or arrives sooner.
+- **Round times.** With `--round`, the run's times at its first and last stations and its stops are
+  round. All that's said above of the extra holds too, counting only runs that are round. With `1s`
+  every run is, so that step rules nothing out. The check of the written times finds the first
+  station with one that should be round and isn't, and finds none if there's none.
 
 The proofs start at the timetable as it was read, and stop short of the text that's printed. These
 are only tested:
@@ -131,18 +150,19 @@ are only tested:
 - The words for conflicts, windows and waits, including the time at which a track is free, and their
   order. Also that conflicts at one spot share a mark, and that a window isn't split in two.
 - The text that `path` prints, that it's accepted with no new conflict when it's pasted back, and
-  `path`'s exit code.
+  `path`'s exit code. Also reading the step, and the message that refuses one.
 - Turning times and distances into pixels, and writing the SVG. That covers the circles' colours, the
   shaded bands and where they part, the lines of the trains and the extra, their numbers and the grid.
 
 test/model.py runs the built program on 300 random timetables, some with stations left out or with
 runs of over a day. It reads back each report, and the chart in four views, and compares them with a
 separate model. test/waits.py does the same for 74 with a `wait`, and pastes their paths back.
-test/lettering.py checks that names have room on the page. The scripts need python3.
+test/rounding.py compares `path --round` with the model on 250 more. test/lettering.py checks that
+names have room on the page. The scripts need python3.
 
 It isn't proved that the program never stops on a bug: indexes and arithmetic are checked as it runs.
 
 A thousand trains through 50 stations take a second or two, with `wait 2h` or without. The time grows
 with the square of the number of trains. A `wait` takes 0.7 MB of memory for each of the extra's
-stops, and its chart grows with each place where a band parts, so it can be very large if there are
-hundreds of stops or the headway is only a few seconds.
+stops, or up to twice that with `--round`. Its chart grows with each place where a band parts, so it
+can be very large if there are hundreds of stops or the headway is only a few seconds.
