@@ -112,47 +112,49 @@ These are proved for every timetable that's accepted, to the second and across m
 src/safety.stet, src/meaning.stet and src/windows.stet define the terms.
 
 - **The timetable.** Its stations are in order of distance. Each train has a time at every station on
-  its run, keeps to one direction, and takes at least a second from one to the next. So two trains
-  are held to share a track exactly where they run the same way over the same ground. A passing time
-  that's worked out is the nearest second at a steady speed. No `wait` can make a stop 12 hours long.
-- **The searches.** Every train that's too close, every overtake between stations and every train that
-  finds no free track is found, and nothing else is. A close train is paired with the one just ahead
-  of it, and a train with no track with one that's in its way.
-- **The marks,** which are the numbered conflicts. Each conflict that's found has a mark at its place
-  and second, and no mark is made up. An impossible overtake is always marked as one, between
-  stations or at a station with no passing track, even if the trains are there in the same second.
-  Two conflicts can be called something else. Trains that change order by running a whole stretch in
-  the very same seconds are marked at both its ends, but not as an overtake. And a missing track is
-  left as "too close" where keeping the headway would mend both.
+  its run, keeps to one direction, and takes at least a second from one to the next. Two trains are
+  compared wherever they run the same way over the same ground. A passing time that's worked out is
+  the nearest second at a steady speed. No `wait` can make a stop 12 hours long.
+- **The conflicts.** Every train that's too close, every overtake between stations and every train
+  that finds no free track is found, and nothing else is. A close train is paired with the one just
+  ahead of it, and a train with no track with one that's in its way. The extra isn't counted here.
+- **The marks,** which are the numbered conflicts. Each conflict has a mark at its place and second,
+  and no mark is made up. A train with no free track may be marked only as too close, if keeping the
+  headway would mend both.
+- **The overtakes.** An impossible overtake is marked as one, between stations or at a station with no
+  passing track. The exception is two trains that change order by running from one station to the
+  next in the very same seconds. They're marked at both stations, but not as an overtake.
 - **The circles.** A mark gets a circle with its number wherever the chart shows its time, and
   nothing else gets one.
 - **The exit code.** If `check` can read the timetable and print its report, it exits with 0 exactly
   if all trains on a track stay a headway apart and each finds a free track at each station.
-  Otherwise it exits with 1.
-- **The windows.** A departure is in a window if, and only if, some waits within the allowance let the
-  extra stay a headway from every train on each stretch between stations, and have a free track for
-  all of its time at each station. A window is said to need a wait exactly if its departures don't
-  fit without one. Its least wait is the least that any of them needs, at the first that needs it.
-- **The extra.** If any departure fits, the run that's drawn or printed is at the first that does,
-  from its written one or `--at` on. It keeps its running times, shortens no stop, waits only at stops,
+  Otherwise it exits with 1. The extra isn't counted, so 0 doesn't mean that there's room for it.
+- **The windows.** A departure is in a window if, and only if, it fits. That means that some waits
+  within the allowance keep the extra a headway from every train between stations, and give it a free
+  track for all of its time at each station. A window is said to need a wait exactly if its
+  departures don't fit without one. Its least wait is the shortest that any of them needs, and is
+  given with the first departure that needs no more.
+- **The extra's run.** If any departure fits, the one that's chosen is the first that does, from the
+  written one or `--at` on. The run keeps the running times, shortens no stop, waits only at stops,
   stays within the allowance, and conflicts with nothing at its new times. No run that fits from that
   departure leaves any station sooner, or arrives sooner.
 - **Round times.** With `--round`, the run's times at its first and last stations and its stops are
-  round. All that's said above of the extra holds too, counting only runs that are round. With `1s`
-  every run is, so that step rules nothing out. The check of the written times finds the first
-  station with one that should be round and isn't, and finds none if there's none.
+  round. It keeps all the rules for the extra's run, and is the earliest of the round runs that fit.
+  `--round 1s` changes no run. If a written time should be round and isn't, no run is printed, and
+  the first station with such a time is found.
 
-The proofs start at the timetable as it was read, and stop short of the text that's printed. These
-are only tested:
+The proofs start at the timetable as it was read, and stop short of the text and the picture that are
+written. These are only tested:
 
 - That the timetable that's read is the one that was written, that a good one is accepted, and that a
   mistake is refused with its line number. Also which of the extra's stations count as its stops.
-- The words for conflicts, windows and waits, including the time at which a track is free, and their
-  order. Also that conflicts at one spot share a mark, and that a window isn't split in two.
-- The text that `path` prints, that it's accepted with no new conflict when it's pasted back, and
-  `path`'s exit code. Also reading the step, and the message that refuses one.
-- Turning times and distances into pixels, and writing the SVG. That covers the circles' colours, the
-  shaded bands and where they part, the lines of the trains and the extra, their numbers and the grid.
+- The words and times that are printed for conflicts, windows and waits, and their order. Also that
+  conflicts at one spot share a mark, and that a window isn't split in two.
+- That `path` prints the run that was chosen, that it's accepted with no new conflict when it's pasted
+  back, and `path`'s exit code. Also reading the step, and the message that refuses one.
+- Turning times and distances into pixels, and writing the SVG. That covers drawing and colouring the
+  circles, the shaded bands and where they part, the lines of the trains and the extra, their numbers
+  and the grid.
 
 test/model.py runs the built program on 300 random timetables, some with stations left out or with
 runs of over a day. It reads back each report, and the chart in four views, and compares them with a
