@@ -1,5 +1,5 @@
 // These tests run the real main on a simulated machine.
-import server/scenarios { CommandResult, read_file, run_command }
+import server/scenarios { CommandResult, read_file, run_command, write_file }
 import ./samples
 
 const example: [u8] = embed "../examples/late-evening.txt"
@@ -79,6 +79,27 @@ test "chart doesn't overwrite a timetable that it reads from standard input" wit
   with_tool(() => {
     expect run_command("chart - -o in", input: one_train).exit_code == 2
     expect read_file("in") == one_train
+  })
+}
+
+test "chart doesn't overwrite a draft that has a typo in it" with scenarios {
+  draft = """
+    headway 3m
+    station 0 Ash
+    station 30 Birch
+    station 60 Cedar
+    train A
+      06:00 Ash
+      06:2 Cedar
+
+    """
+  with_tool(() => {
+    write_file("draft.txt", draft)
+    refused = run_command("chart in --out draft.txt")
+    expect refused.exit_code == 2 and refused.stdout == "" and refused.stderr.contains("overwrite")
+    expect read_file("draft.txt") == draft
+    checked = run_command("check draft.txt")
+    expect checked.exit_code == 2 and checked.stderr.contains("draft.txt:7")
   })
 }
 
