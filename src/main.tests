@@ -1,5 +1,5 @@
 // These tests run the real main on a simulated machine.
-import server/scenarios { CommandResult, read_file, run_command, write_file }
+import server/scenarios { CommandResult, read_file, read_file_bytes, run_command, write_file }
 import ./samples
 
 const example: [u8] = embed "../examples/late-evening.txt"
@@ -100,6 +100,21 @@ test "chart doesn't overwrite a draft that has a typo in it" with scenarios {
     expect read_file("draft.txt") == draft
     checked = run_command("check draft.txt")
     expect checked.exit_code == 2 and checked.stderr.contains("draft.txt:7")
+  })
+}
+
+const beginnings: List<Text> = ["", "<svg", "<sv", "<SVG", " <svg", "# <svg", "<?xml", one_train]
+
+test "chart replaces only an empty file or a chart" (choice: u8, rest: List<u8>) with scenarios {
+  contents = concat([beginnings[Int(choice) % beginnings.size], rest])
+  with_tool(() => {
+    write_file("out", contents)
+    saved = run_command("chart in --out out")
+    if contents.is_empty() or contents.starts_with("<svg") {
+      expect saved == CommandResult {} and read_file("out") == run_command("chart in").stdout
+    } else {
+      expect saved.exit_code == 2 and read_file_bytes("out") == contents
+    }
   })
 }
 

@@ -51,6 +51,16 @@ for name in in ./in link twin; do
   done
 done
 
+# Nor over a draft, even one that's also standard output.
+sed 's/00:09/00:9/' in > draft
+cp draft kept
+ln -s draft draft-link
+for out in draft draft-link 'draft >> draft'; do
+  expect_exit 2 sh -c "\"\$0\" chart in --out $out" "$PROGRAM"
+  expect_text err 'would overwrite'
+  cmp draft kept
+done
+
 # Anything else is replaced, such as the last chart, and a pipe isn't read from.
 "$PROGRAM" chart in > expected
 printf '\377' > picture
@@ -61,6 +71,22 @@ done
 expect_exit 0 "$PROGRAM" chart in --out /dev/stdout
 cmp out expected
 "$PROGRAM" chart in --out /dev/stdout | cmp - expected
+expect_exit 0 "$PROGRAM" chart in --out /dev/null
+mkfifo pipe
+timeout 60 cat pipe > piped &
+expect_exit 0 "$PROGRAM" chart in --out pipe
+wait
+cmp piped expected
+
+# A standard stream is added to, even if it leads to a file. But not if that's a timetable.
+for stream in /dev/stdout /dev/stderr /dev/fd/1 /dev/fd/2 /proc/self/fd/1 /proc/self/fd/2; do
+  [ -e "$stream" ] || continue
+  { echo '<body>'; "$PROGRAM" chart in --out "$stream"; } > page 2>&1
+  { echo '<body>'; cat expected; } | cmp - page
+done
+cp in kept
+expect_exit 2 sh -c '"$0" chart in --out /dev/stdout >> in' "$PROGRAM"
+cmp in kept
 
 # A name's control characters reach a file, so that it can be pasted, but never a terminal.
 printf 'extra X\033[2J\n12:00 Ash\n12:10 Birch\n' | cat in - > odd
