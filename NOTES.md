@@ -24,6 +24,7 @@ None.
     across an overtaking train between stations.
 12. With `--round`, every time printed for the extra's first and last stations and its stops is round.
 13. Without `--round`, or with `--round 1s`, every second counts as round, and the answers are the same.
+14. Saving a chart never destroys a timetable, finished or not.
 
 ## Other rules
 - Single-track and four-track sections can't be described. Any train may use any of its direction's
@@ -61,5 +62,7 @@ None.
   seconds would fit, and adds that only round times were tried.
 - `--round` needs both written times to be round at the extra's first and last stations and its stops.
   The allowance needn't be round.
-- `chart` exits with 0 even if there are conflicts, and refuses to save over any file that holds a
-  timetable.
+- `chart` exits with 0 even if there are conflicts.
+- If `--out` is a standard stream's own name, such as `/dev/stdout`, and the shell has sent that stream
+  to a file, the chart is added to the file unless it's a finished timetable. A link to such a name
+  counts as the file.

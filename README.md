@@ -17,6 +17,10 @@ windows as text. `path` prints the extra's run at the first departure that fits,
 on or from `--at`, ready to paste in place of the extra. All three read standard input if the
 timetable is `-`.
 
+`chart --out FILE` replaces a file only if it's empty or begins with `<svg`, as a chart does.
+Otherwise it says that it would overwrite the file, leaves it untouched and exits with 2. It also
+writes to a pipe or a device, such as `/dev/stdout`.
+
 The exit code is 1 if `check` finds a conflict or `path` finds no room, 2 for a mistake in the
 timetable or the command, and 3 if the output can't be written. `path` needs a timetable with an extra.
 

@@ -143,9 +143,21 @@ fn view_for(options: ChartOptions) -> View {
   View { shown: Span { start: from.time, length }, scale: options.scale }
 }
 
-// This goes by what the file holds, since a timetable that comes through a pipe has no name.
+// These may lead to a file, which is then added to and not replaced.
+const standard_streams: List<Text> = [
+  "/dev/stdout", "/dev/stderr", "/dev/fd/1", "/dev/fd/2", "/proc/self/fd/1", "/proc/self/fd/2",
+]
+
+// This goes by what the file holds, since a timetable that comes through a pipe has no name. A
+// draft may hold anything, so only what's known to be a chart is replaced.
+fn may_write(out: cli.File) -> Bool {
+  stat = io.stat(out.path()) else return true
+  if stat.kind != :file { return true }
+  if standard_streams.has(out.text()) { return not holds_timetable(out.path()) }
+  stat.size == 0 or io.open(out.path()).read_exact(0, 4) is some(start) and start == "<svg".bytes
+}
+
 fn holds_timetable(path: Path) -> Bool {
-  if io.stat(path)?.kind != :file { return false }
   bytes = io.read(path)
   text = bytes.utf8() else return false
   _ = reader.parse(text) catch _ { return false }
@@ -154,14 +166,18 @@ fn holds_timetable(path: Path) -> Bool {
 
 fn draw(file: cli.FileOrDash, options: ChartOptions) -> u8 {
   timetable = load(file)
-  out = options.out?.path()
-  if out is some(path) {
-    is_timetable = holds_timetable(path) catch e { fail Failure.write_failed("{e}") }
-    if is_timetable { fail Failure.bad_input("--out would overwrite a timetable") }
+  if options.out is some(out) {
+    is_allowed = may_write(out) catch e { fail Failure.write_failed("{e}") }
+    if not is_allowed {
+      fail Failure.bad_input("--out would overwrite {out.text()}, which isn't a chart")
+    }
   }
 
   picture = chart.svg(timetable, findings.about(timetable), view_for(options))
-  io.save_or_print(out, add => add(picture)) catch e { fail Failure.write_failed("{e}") }
+  io.save_or_print(options.out?.path(), add => add(picture)) catch e {
+    fail Failure.write_failed("{e}")
+  }
+
   0
 }
 

@@ -67,8 +67,10 @@ test "chart shows the times that are asked for" with scenarios {
 
 test "chart never overwrites the timetable, and says if it can't save" with scenarios {
   with_tool(() => {
-    expect run_command("chart in -o ./in")
-      == CommandResult { exit_code: 2, stderr: "train-graph: --out would overwrite a timetable\n" }
+    expect run_command("chart in -o ./in") == CommandResult {
+      exit_code: 2,
+      stderr: "train-graph: --out would overwrite ./in, which isn't a chart\n",
+    }
 
     expect read_file("in") == one_train
     expect run_command("chart in -o missing/out.svg").exit_code == 3

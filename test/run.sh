@@ -61,9 +61,9 @@ for out in draft draft-link 'draft >> draft'; do
   cmp draft kept
 done
 
-# Anything else is replaced, such as the last chart, and a pipe isn't read from.
+# An empty file and the last chart are replaced, and a pipe isn't read from.
 "$PROGRAM" chart in > expected
-printf '\377' > picture
+: > picture
 for _ in 1 2; do
   expect_exit 0 "$PROGRAM" chart - --out picture < in
   cmp picture expected
