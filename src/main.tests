@@ -431,3 +431,25 @@ test "--round exits with 1 if only a time that isn't round would fit" with scena
     expect run_on("path - --round 30s", timetable) == CommandResult { exit_code: 1, stderr }
   })
 }
+
+test "a slip isn't taken as a class or a name, or blamed on the line above" with scenarios {
+  plain_line = three_stations.replace(" passing 1", "")
+  train_a = "train A; 06:00 Ash; 06:20 Cedar;"
+  slips: List<(Text, Text, Int, Text)> = [
+    ("check", plain_line + train_a + "train B 06:01 Ash; 06:14 Birch; 06:24 Cedar", 8, "06:01"),
+    ("path", three_stations + express + "extra X1 Stopping wait 10m;" + stopping_calls, 8, "wait"),
+    ("chart", three_stations.replace("passing", "Passing") + train_a, 3, "Passing"),
+    (
+      "check",
+      three_stations + express + "extra X1 Stopping; Wait 10m;" + stopping_calls,
+      9,
+      "Wait",
+    ),
+  ]
+  (command, timetable, line, word) = slips[each(0..slips.size)]
+  with_tool(() => {
+    refused = run_on("{command} -", timetable)
+    expect refused.exit_code == 2 and refused.stdout == ""
+    expect refused.stderr.contains("input:{line}: ") and refused.stderr.contains("`{word}`")
+  })
+}
