@@ -171,3 +171,69 @@ test "a wait can make a stop last until just under 12 hours" {
   expect refusal(line + "extra X\nwait 11h59m\n" + calls)
     == "6: this wait could make the stop at Birch Cross 12 hours or more"
 }
+
+fn is_refused_at(text: Str, line_number: Int, word: Str) -> Bool {
+  said = refusal(text)
+  said.starts_with("{line_number}: ") and said.contains("`{word}`")
+}
+
+const every_kind_of_line = line + "title A\ntrain 1\n" + stopping + "extra X\nwait 5m\n" + stopping
+
+test "a line that's run on to a train's own is refused there" {
+  var rows =
+    every_kind_of_line.replace("train 1", "train 1 {each("", "Fast")}").lines().map(row => "{row}")
+  at = rows.find_where(row => row.starts_with("train")) else panic("there's a train")
+  joined = each(at, at + 4)
+  next = rows.remove(joined + 1)
+  rows[joined] += " {next}"
+  expect is_refused_at(rows.join("\n"), joined + 1, next.cut(' ').0)
+}
+
+test "no word of a train's line is like a time or a wait, but a comment's may be" {
+  (word, is_slip) = each(
+    ("06:01", true),
+    ("6:", true),
+    ("123:x", true),
+    ("wait", true),
+    ("WAIT", true),
+    ("wAit", true),
+    ("Waiting", false),
+    ("await", false),
+    ("1A:2", false),
+    (":30", false),
+    ("0601", false),
+  )
+  start = line + each("train", "extra")
+  text = start + each(" {word}", " 1 {word}", " 1 Night {word} Stock") + "\n" + stopping
+  expect if is_slip { is_refused_at(text, 5, word) } else { refusal(text) == "accepted" }
+  expect refusal("{start} 1 # {word}\n{stopping}") == "accepted"
+}
+
+test "however a passing track is written, it's counted or its line is refused" {
+  before = each("Elm ", "Elm", "Elm (", "Passing Loop ", "Überpassing-Süd ")
+  passing = each("passing", "Passing", "PASSING", "passinG")
+  between = each(" ", "", "=", ": ", " = ", " #", " +", "\u{a0}", " – ", "_")
+  text = line + "station 50 {before}{passing}{between}2"
+  read_in = parse(text) catch mistake {
+    expect mistake.line == 5
+    expect mistake.message.contains(passing)
+    return
+  }
+
+  expect read_in.stations[3].passing_tracks == 2
+}
+
+test "a name may have `passing` in it, if no digit comes next" {
+  name = each("Passing Loop 2", "2 Passing", "Passings 2", "Passing É 2", "Bypassing -")
+  expect parse(line + "station 50 {name}").stations[3].name == name
+  expect parse(line + "station 50 {name} passing 1").stations[3].passing_tracks == 1
+  expect is_refused_at(line + "station 50 {name} Passing 1 passing 1", 5, "Passing")
+}
+
+test "an unknown word is blamed, wherever its line is" {
+  var rows = every_kind_of_line.lines().map(row => "{row}")
+  at = each(0..=rows.size)
+  word = each("Wait", "Train", "Ash", "O6:10")
+  rows.insert(at, "{word} 10m")
+  expect is_refused_at(rows.join("\n"), at + 1, word)
+}
