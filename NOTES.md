@@ -34,6 +34,8 @@ None.
 - Times have no dates, so a stop, or a run between two listed stations, has to be under 12 hours. A
   longer one is refused as a time that goes backward. A headway or a clearance is from 1s to 12h.
 - A passing time is rounded to the nearest second, and half a second is rounded up.
+- In a station's name, `passing` with a digit next is refused even at the end of a longer word, as in
+  `Birchpassing 1`. Symbols such as `=` and `+` count as punctuation, and the digits are 0 to 9.
 - A train can't turn back, and no two trains or stations have the same number or name.
 - A train takes a track at its first and last stations too, for the times that are written and the
   clearance after them. The headway applies to its leaving the first and arriving at the last.

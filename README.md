@@ -58,6 +58,16 @@ timetable or the command, and 3 if the output can't be written. `path` needs a t
 - A `#` starts a comment at the start of a line, or when it stands alone. Before a digit it's part of
   a name, as in `Yard #2`. Anywhere else it's refused.
 
+So that a slip isn't taken as a class or a name, these are refused, with their line and the word at
+fault:
+
+- On a `train` or `extra` line, comments aside, a word that starts with digits and a colon, or is
+  `wait` in any letter case. The class `Waiting Stock` is accepted.
+- In a station's name, `passing` in any letter case with a digit next, spaces and punctuation aside, as
+  in `Passing 1`, `passing=1` and `passing1`. The station `Passing Loop 2` is accepted.
+- A line that starts with an unknown word, such as `Wait`. It's blamed, and not the train that it
+  interrupts.
+
 ## Letting the extra wait
 
     extra X1 Stopping

@@ -9,6 +9,9 @@ import ./timetable {
 // `line` is none if something is missing from the timetable as a whole.
 pub data Mistake { line: Int?, message: Text }
 
+// A line that starts with one of these ends the train above it.
+type Keyword = title | headway | clearance | station | train | extra
+
 // A `wait` line, which can't be checked until the extra's stops have been read.
 data Wait { line: Int, allowance: Allowance }
 
@@ -85,29 +88,29 @@ fn has_stray_hash(word: Str) -> Bool {
 fn Reader.mistake(self, message: Str) -> Mistake { Mistake { line: @line, message } }
 
 fn Reader.read_line(edit self, words: [Str]) {
-  keyword = words.first() else return
+  first = words.first() else return
   if words.first_where(has_stray_hash) is some(word) {
     fail @mistake("if `{word}` starts a comment, the # needs a space on each side")
   }
 
-  if keyword[0].is_digit() { return @read_call(words) }
-  if keyword == "wait" { return @read_wait(words[1..]) }
+  if first[0].is_digit() { return @read_call(words) }
+  if first == "wait" { return @read_wait(words[1..]) }
+  keyword = Keyword.from_name(first) else fail @mistake(
+    "expected title, headway, clearance, station, train, extra or a time, but found `{first}`"
+  )
 
   @finish_train()
   rest = words[1..]
   match keyword {
-    "title" => {
+    :title => {
       if @title is not none { fail @mistake("the title is given twice") }
       @title = rest.join(" ")
     }
-    "headway" => @headway = @read_margin(keyword, @headway, rest)
-    "clearance" => @clearance = @read_margin(keyword, @clearance, rest)
-    "station" => @read_station(rest)
-    "train" => @start_train(rest, is_extra: false)
-    "extra" => @start_train(rest, is_extra: true)
-    else => fail @mistake(
-      "expected title, headway, clearance, station, train, extra or a time, but found `{keyword}`"
-    )
+    :headway => @headway = @read_margin(first, @headway, rest)
+    :clearance => @clearance = @read_margin(first, @clearance, rest)
+    :station => @read_station(rest)
+    :train => @start_train(rest, is_extra: false)
+    :extra => @start_train(rest, is_extra: true)
   }
 }
 
@@ -137,6 +140,10 @@ fn Reader.read_station(edit self, words: [Str]) {
   }
 
   name = words[1..name_end].join(" ")
+  if stray_passing(name) is some(word) {
+    fail @mistake("`{word}` looks like passing tracks, which end the line, as in `passing 1`")
+  }
+
   if @stations.any(station => station.name == name) { fail @mistake("{name} is listed twice") }
   if @stations.last() is some(previous) and previous.metres >= metres {
     fail @mistake("{name} has to be further along the line than {previous.name}")
@@ -145,12 +152,38 @@ fn Reader.read_station(edit self, words: [Str]) {
   @stations.push(Station { name, metres, passing_tracks })
 }
 
+// Returns the word of a name that has `passing` with a digit next, spaces and punctuation aside.
+fn stray_passing(name: Str) -> Str? {
+  parts = name.lower_ascii().split_text("passing")
+  var words_before = 0
+  for at in 1..parts.size {
+    words_before += parts[at - 1].count(" ")
+    (_, next) = unicode.split_prefix_where(parts[at], letter => {
+      letter.is_space() or unicode.is_punctuation_or_symbol(letter)
+    })
+
+    if not next.is_empty() and next[0].is_digit() { return unicode.words(name)[words_before] }
+  }
+
+  none
+}
+
 fn parse_metres(word: Str) -> Size? { Size.of((try Kilometres.read(word)).units) }
 
 fn parse_count(word: Str) -> Size? { Size.of(try word.parse_digits(10)) }
 
+// Whether a word of a train's own line looks like the start of a call or a wait.
+fn belongs_below(word: Str) -> Bool {
+  (digits, rest) = unicode.split_prefix_where(word, letter => letter.is_digit())
+  not digits.is_empty() and rest.starts_with(":") or word.equals_no_case_ascii("wait")
+}
+
 fn Reader.start_train(edit self, words: [Str], is_extra: Bool) {
   number = words.first() else fail @mistake("a train needs a number")
+  if words.first_where(belongs_below) is some(word) {
+    fail @mistake("`{word}` can't be in a number or a class: a time or a wait needs its own line")
+  }
+
   if is_extra and @extra is not none { fail @mistake("there can be only one extra train") }
   if @numbers.has(number) { fail @mistake("there's already a train {number}") }
   @numbers.add(number)
