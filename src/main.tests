@@ -453,3 +453,19 @@ test "a slip isn't taken as a class or a name, or blamed on the line above" with
     expect refused.stderr.contains("input:{line}: ") and refused.stderr.contains("`{word}`")
   })
 }
+
+test "a train whose lines end in a lone CR is read" with scenarios {
+  timetable = "headway 3m\r\nstation 0 Ash\r\nstation 30 Passing Loop 2\n"
+    + "# Down\rtrain A Waiting Stock\r  06:00 Ash\r  06:10 Passing Loop 2\n"
+    + "train B\n  06:01 Ash\n  06:15 Passing Loop 2\n"
+  stdout = """
+    Train graph
+    2 trains, headway 3m, 1 conflict
+
+    1  06:01:00  Ash  B leaves 1m behind A, 2m short of the headway
+
+    """
+  with_tool(() => {
+    expect run_on("check -", timetable) == CommandResult { exit_code: 1, stdout }
+  })
+}
