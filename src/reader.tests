@@ -237,3 +237,21 @@ test "an unknown word is blamed, wherever its line is" {
   rows.insert(at, "{word} 10m")
   expect is_refused_at(rows.join("\n"), at + 1, word)
 }
+
+type LineEnd = lf | cr_lf | cr
+
+test "any mix of line ends gives the same timetable and line numbers" (ends: [LineEnd; 20]) {
+  plain = "# Down\n\n" + every_kind_of_line + "# Up\n\n\n"
+  var mixed = ""
+  for at, row in plain.lines() {
+    mixed += row
+    mixed += match ends[at] {
+      :lf if not mixed.ends_with("\r") => "\n"  // After a CR, it would be half of one line end.
+      :lf | :cr_lf => "\r\n"
+      :cr => "\r"
+    }
+  }
+
+  expect refusal(mixed + "tram").starts_with("{plain.lines().size + 1}: ")
+  expect parse(mixed) == parse(plain)
+}
