@@ -55,6 +55,7 @@ timetable or the command, and 3 if the output can't be written. `path` needs a t
   every second of the day, and drawn dashed at the first time that fits, from its written departure on.
 - `clearance 1m` sets how long a station's track stays taken after a train leaves. Without that line,
   it's the headway.
+- A line ends with LF, CR LF or a lone CR, in any mix.
 - A `#` starts a comment at the start of a line, or when it stands alone. Before a digit it's part of
   a name, as in `Yard #2`. Anywhere else it's refused.
 

@@ -49,7 +49,8 @@ type Reader {
 
 pub fn parse(text: Str) -> Timetable {
   var reader = Reader {}
-  for index, line in text.trim_prefix("\u{feff}").lines() {
+  with_lf = text.trim_prefix("\u{feff}").replace("\r\n", "\n").replace("\r", "\n")
+  for index, line in with_lf.lines() {
     reader.line = index + 1
     reader.read_line(words_before_comment(line))
   }
