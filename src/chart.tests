@@ -98,3 +98,27 @@ test "windows with waits have a colour of their own, which the key names" {
   expect not chart_of(express + stopping).contains("wait")
   expect chart_of(express + "wait 1s;" + stopping) == chart_of(express + stopping)
 }
+
+const both_ways_at_cedar = """
+  train A; 06:00 Birch; 06:15 06:25 Cedar; 06:40 Dale; train B; 06:10 Birch; 06:30 Dale
+  train C; 06:06 Dale; 06:16 06:18 Cedar; 06:28 Birch
+  train D; 06:10 Dale; 06:20 06:21 Cedar; 06:31 Birch
+  """
+
+const a_second_apart =
+  "train A; 06:00 Birch; 06:15 06:20 Cedar; 06:40 Dale; train B; 06:09 Birch; 06:30:58 Dale"
+
+// Returns the middle of the baseline of a circle's number.
+fn place_of(number: Int, chart: Str) -> Point {
+  (before, _) = chart.cut_text(">{number}</text></g>")
+  [.., x, _, y, _] = before.split('"').list() else panic("a number has a place")
+  Point { x: x.to_float() else panic("x is a number"), y: y.to_float() else panic("y is a number") }
+}
+
+test "an overtake is drawn over a lesser conflict at its spot, and their numbers are apart" {
+  chart = chart_of(each(both_ways_at_cedar, a_second_apart))
+  circles_drawn = chart.split_text(`<circle class="conflict" cx`)[1..]
+  expect circles_drawn.size == 2 and circles_drawn[1].contains(circles.colour_of(:overtake))
+  (first, second) = (place_of(1, chart), place_of(2, chart))
+  expect max((first.x - second.x).abs(), (first.y - second.y).abs()) >= 12.0
+}
