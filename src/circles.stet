@@ -46,6 +46,11 @@ pub fn in_frame(marks: [Mark], frame: Frame) -> List<Circle> {
       }
   }
 
+  // They're drawn in this order, so a lesser conflict never covers a more serious one.
+  claim every over in 0..result.size {
+    every under in 0..over { Int(result[under].mark.kind) <= Int(result[over].mark.kind) }
+  }
+
   var circles = List<Circle>()
   for at, mark in marks {
     for seconds in frame.showings(mark.spot.time, 0) {

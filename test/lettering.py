@@ -71,4 +71,5 @@ def main():
         check(chart(random_timetable(rng), *rng.choice([[], ["--scale", "1"]])))
 
 
-main()
+if __name__ == "__main__":
+    main()

@@ -1,0 +1,59 @@
+"""Where a chart puts its ink, with words measured in its own font. A shape is a list of corners."""
+import re
+from math import cos, hypot, radians, sin
+
+from lettering import WIDTHS
+
+ASCENT, DESCENT = 0.905, 0.212  # As shares of the font's size.
+
+
+def numbers(element, names):
+    return [float(element.get(name, 0)) for name in names.split()]
+
+
+def shape_of(page, text, transform=None):
+    """`transform` is that of the group that the text is in."""
+    classes = text.get("class", "").split()
+    sizes = dict(re.findall(r"(\w+) {[^}]*font-size: (\d+)px", page.findtext("style")))
+    size = next(int(sizes[name]) for name in classes + ["text"] if name in sizes)
+    width = sum(WIDTHS[letter] for letter in "".join(text.itertext())) * size / 1000
+    x, y = numbers(text, "x y")
+    x -= width if "end" in classes else width / 2 if {"number", "time", "times"} & {*classes} else 0
+    top, bottom = y - ASCENT * size, y + DESCENT * size
+    dx, dy, angle = map(float, re.findall(r"-?[\d.]+", transform or "0 0 0"))
+    across, down = cos(radians(angle)), sin(radians(angle))
+    corners = [(x, top), (x + width, top), (x + width, bottom), (x, bottom)]
+    return [(dx + x * across - y * down, dy + x * down + y * across) for x, y in corners]
+
+
+def sides(shape):
+    return zip(shape, shape[1:] + shape[:1])
+
+
+def overlap(first, second):
+    """Two convex shapes overlap unless a side of one of them divides them."""
+    for (x1, y1), (x2, y2) in [*sides(first), *sides(second)]:
+        one, other = ([x * (y2 - y1) - y * (x2 - x1) for x, y in s] for s in (first, second))
+        if max(one) < min(other) or max(other) < min(one):
+            return False
+    return True
+
+
+def distance(point, upright):
+    (x, y), (left, top), (right, bottom) = point, upright[0], upright[2]
+    return hypot(max(left - x, 0, x - right), max(top - y, 0, y - bottom))
+
+
+def plot_of(page):
+    """Returns its left, top, right and bottom."""
+    rows = station_lines(page)
+    return numbers(rows[0], "x1 y1") + numbers(rows[-1], "x2 y2")
+
+
+def station_lines(page):
+    lines = page.findall("g[@id='grid']/line")
+    return [line for line in lines if line.get("class") in ("plain", "passing")]
+
+
+def is_inside(shape, left, top, right, bottom):
+    return all(left <= x <= right and top <= y <= bottom for x, y in shape)

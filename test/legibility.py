@@ -1,0 +1,115 @@
+#!/usr/bin/env python3
+"""Draws crowded timetables in random views, and checks that what's on each chart can be read."""
+import random
+import sys
+from collections import Counter, namedtuple
+from itertools import combinations
+from math import dist
+
+sys.dont_write_bytecode = True
+
+from ink import distance, is_inside, numbers, overlap, plot_of, shape_of
+from lettering import chart
+from railway import DAY, clock
+
+COLOURS = ["#e8730c", "#c2188f", "#d91e1e"]  # The most serious is last.
+RING = 12.1  # To the outside of its stroke.
+
+# A number is within NEAR pixels of its circle's centre. It's left out only if CROWD circles or more
+# that are as serious, with its own, are within twice that.
+NEAR, CROWD = 50, 6
+
+Circle = namedtuple("Circle", "number rank centre label")
+
+seen = Counter()  # The kinds of case that the random timetables have reached.
+
+
+def circles_of(page):
+    """Returns them in the order in which they're drawn."""
+    for group in page.findall("g[@id='conflicts']/g"):
+        ring, text = group.find("circle"), group.find("text")
+        number = group.findtext("title").split(".")[0]
+        assert text is None or text.text == number, f"circle {number} has another's number"
+        label = None if text is None else shape_of(page, text)
+        yield Circle(number, COLOURS.index(ring.get("stroke")), numbers(ring, "cx cy"), label)
+
+
+def check_circles(page):
+    circles = list(circles_of(page))
+    for under, over in combinations(circles, 2):
+        apart = dist(under.centre, over.centre)
+        if apart > 4 * NEAR:
+            continue
+        pair = f"{over.number} over {under.number}"
+        if apart < 2 * RING:
+            assert over.rank >= under.rank, f"a lesser ring: {pair}"
+            seen["rings of two kinds that overlap"] += over.rank != under.rank
+        if under.label:
+            assert distance(over.centre, under.label) > RING, f"a ring on a number: {pair}"
+            assert not (over.label and overlap(over.label, under.label)), f"two numbers: {pair}"
+        if over.label and distance(under.centre, over.label) <= RING:
+            assert over.rank > under.rank, f"a number on a ring that's as serious: {pair}"
+            seen["a number on a lesser ring"] += 1
+
+    words = [shape_of(page, text) for text in page.findall("g[@id='grid']/text")]
+    margins = [shape for shape in words if not is_inside(shape, *plot_of(page))]
+    for number, rank, centre, label in circles:
+        if label:
+            assert distance(centre, label) < NEAR, f"{number} is far from its circle"
+            assert is_inside(label, 0, 0, *numbers(page, "width height")), f"{number} is cut off"
+            near = [shape for shape in margins if distance(centre, shape) < 2 * NEAR]
+            assert not any(overlap(label, shape) for shape in near), f"{number} is on the margin"
+        else:
+            crowd = sum(c.rank >= rank and dist(c.centre, centre) < 2 * NEAR for c in circles)
+            assert crowd >= CROWD, f"{number} is left out, in a crowd of {crowd}"
+            seen["a number that's left out"] += 1
+
+
+def random_timetable(rng, start):
+    """Some of its stations are close together, and so are its trains."""
+    km = [0]
+    for _ in range(rng.randint(1, 8)):
+        km.append(km[-1] + rng.choice([0.125, 2, 6, 30, 200]))
+    rows = [f"station {at} S{index} passing {rng.choice([0, 0, 1])}" for index, at in enumerate(km)]
+    spread = rng.choice([5, 600, 3600])
+    for train in range(rng.randint(2, 10)):
+        first, last = rng.sample(range(len(km)), 2)
+        step = 1 if first < last else -1
+        rows.append(f"train T{train}{'x' * rng.choice([0, 0, 9])}" if train else "extra X")
+        time = start + rng.randrange(spread)
+        for station in range(first, last + step, step):
+            leaves = time + rng.choice([0, 0, 60, 400])
+            rows.append(f"{clock(time)} {clock(leaves)} S{station}")
+            time = leaves + rng.choice([60, 300, 600]) + rng.randrange(3)
+    return "\n".join([f"headway {rng.choice([1, 3])}m"] + rows)
+
+
+def random_view(rng, start):
+    left = start + rng.randint(-900, 1800)
+    length, scale = rng.choice([(1200, 60), (1800, 8), (3600, 3), (7200, 8), (DAY, 1)])
+    if rng.random() < 0.2:
+        left, length, scale = start - 9600, 18000, 8  # The stations are named again among the trains.
+    return ["--from", clock(left), "--to", clock(left + length), "--scale", str(scale)]
+
+
+def check(timetable, view):
+    try:
+        page = chart(timetable, *view)
+        check_circles(page)
+    except AssertionError:
+        print(timetable, *view, sep="\n")
+        raise
+
+
+def main():
+    rng = random.Random(1)
+    for _ in range(200):
+        start = rng.randrange(DAY)
+        timetable = random_timetable(rng, start)
+        for view in [[], random_view(rng, start), random_view(rng, start)]:
+            check(timetable, view)
+    assert min(seen.values()) >= 5, f"some cases are seldom tried: {seen}"
+
+
+if __name__ == "__main__":
+    main()
