@@ -25,6 +25,8 @@ None.
 12. With `--round`, every time printed for the extra's first and last stations and its stops is round.
 13. Without `--round`, or with `--round 1s`, every second counts as round, and the answers are the same.
 14. Saving a chart never destroys a timetable, finished or not.
+15. No lesser conflict hides an impossible overtake on the chart. It never covers a more serious one's
+    ring or number, or takes the room for that number.
 
 ## Other rules
 - Single-track and four-track sections can't be described. Any train may use any of its direction's
@@ -47,6 +49,7 @@ None.
   no passing track, and keeping the headway would mend both. Of two in the same second, one is told.
 - Conflicts at the same place, in the same direction and second, share a circle and count as one. The
   circle has the colour of the most serious.
+- Circles are all one size, so a lesser ring at the very same point can't be seen. Its number can.
 - Conflicts are numbered from the end of the day's longest break in service, the same way in the chart
   and in `check`. The chart lists the first 40 that it shows, and counts the rest.
 - There are seven colours for classes, so the eighth class has the colour of the first.

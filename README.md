@@ -121,6 +121,18 @@ The line has one track for each direction, so only trains that run the same way 
 | No free track | A train comes to a station while its main track and all its passing tracks are taken. |
 | Impossible overtake | A train passes another between stations, or at a station with no passing track. |
 
+## Where the chart is crowded
+
+A circle is always centred on its place and time. Where circles overlap, the more serious is on top: an
+impossible overtake, then no free track, then too close. Their numbers are set apart, each in its
+circle's colour.
+
+A number has 42 places to choose from, in up to four rows above and below its circle's centre, and
+three columns to each side. The most serious choose first, and may lie on a lesser conflict's ring. A
+number is left out only if each of its places is taken by a margin, or by the ring or number of a
+conflict that's at least as serious. Its circle is still drawn, with the number in its tooltip, and a
+larger `--scale` gives more room.
+
 ## What's proved, and what's tested
 
 These are proved for every timetable that's accepted, to the second and across midnight.
@@ -139,8 +151,9 @@ src/safety.stet, src/meaning.stet and src/windows.stet define the terms.
 - **The overtakes.** An impossible overtake is marked as one, between stations or at a station with no
   passing track. The exception is two trains that change order by running from one station to the
   next in the very same seconds. They're marked at both stations, but not as an overtake.
-- **The circles.** A mark gets a circle with its number wherever the chart shows its time, and
-  nothing else gets one.
+- **The circles.** A mark gets a circle wherever the chart shows its time, and nothing else gets one.
+  Each circle is given its mark's number, and they're put in order with the most serious last. Drawing
+  them in that order, and finding room for their numbers, is only tested.
 - **The exit code.** If `check` can read the timetable and print its report, it exits with 0 exactly
   if all trains on a track stay a headway apart and each finds a free track at each station.
   Otherwise it exits with 1. The extra isn't counted, so 0 doesn't mean that there's room for it.
@@ -175,7 +188,8 @@ test/model.py runs the built program on 300 random timetables, some with station
 runs of over a day. It reads back each report, and the chart in four views, and compares them with a
 separate model. test/waits.py does the same for 74 with a `wait`, and pastes their paths back.
 test/rounding.py compares `path --round` with the model on 250 more. test/lettering.py checks that
-names have room on the page. The scripts need python3.
+names have room on the page, and test/legibility.py measures what covers what on 600 crowded charts.
+The scripts need python3.
 
 It isn't proved that the program never stops on a bug: indexes and arithmetic are checked as it runs.
 

@@ -1,5 +1,6 @@
 // Draws a timetable and its findings as an SVG picture.
 import markup
+import ./areas { Area }
 import ./captions { KeyEntry, Section, margin }
 import ./circles { Circle }
 import ./clock
@@ -8,6 +9,7 @@ import ./frame { Frame, Point, Scale, points_text, px, text_width }
 import ./grid
 import ./labels { Layout }
 import ./marks { Kind }
+import ./numbering
 import ./report
 import ./shading { Band }
 import ./spans { Span }
@@ -32,6 +34,7 @@ pub fn svg(timetable: Timetable, findings: Findings, view: View) -> Text {
   colours = class_colours(timetable.trains)
   runs = timetable.trains.flat_map(train => runs_of(train, colours[train.class], frame))
   circled = circles.in_frame(findings.marks, frame)
+  numbers = numbering.places(circled, frame)
   bands = findings.room.map(room => shading.in_frame(room, frame)) else []
   extra_runs = findings.room?.next_fit.map(extra => runs_of(extra, shading.colour, frame)) else []
 
@@ -61,9 +64,9 @@ pub fn svg(timetable: Timetable, findings: Findings, view: View) -> Text {
     <g id="trains" clip-path="url(#plot)">
     {runs.map(run => draw_run(run, "train"))}</g>
     <g id="labels">
-    {draw_labels(runs + extra_runs, bands, circled, frame)}</g>
+    {draw_labels(runs + extra_runs, bands, circled, numbers.filter_map(place => place), frame)}</g>
     <g id="conflicts">
-    {circled.map(circle => circle.draw())}</g>
+    {List.filled_by(circled.size, at => circled[at].draw(numbers[at]))}</g>
     {notes}</svg>
 
     """
@@ -103,11 +106,18 @@ fn draw_run(run: Run, class: Str) -> Html {
 }
 
 // Trains choose their places first, since their numbers matter most.
-fn draw_labels(runs: [Run], bands: [Band], circled: [Circle], frame: Frame) -> List<Html> {
+fn draw_labels(
+  runs: [Run],
+  bands: [Band],
+  circled: [Circle],
+  taken: [Area],
+  frame: Frame,
+) -> List<Html> {
   var layout = Layout(frame.left, frame.right()), parts = List<Html>()
   for run in runs { layout.avoid_line(run.points) }
   for band in bands { layout.avoid_line([band.opens, band.closes]) }
   for circle in circled { circle.reserve(edit layout) }
+  for area in taken { layout.avoid_area(area) }
   for run in runs {
     parts.push(draw_label(edit layout, run.points, run.number, run.colour, "number"))
   }

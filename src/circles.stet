@@ -1,5 +1,6 @@
 // Circles the conflicts, and lists them under the chart by the numbers that the report gives them.
 import markup
+import ./areas { Area }
 import ./clock
 import ./frame { Frame, Point, px }
 import ./labels { Layout }
@@ -8,6 +9,9 @@ import ./marks { Kind, Mark }
 pub data Circle { number: Int, mark: Mark, centre: Point }
 
 const radius = 11.0
+
+// To the outside of the ring's stroke, whose width is set in style.html.
+const reach = radius + 1.1
 
 // Beyond this many, the list would dwarf the chart. Each circle still has its words as a tooltip.
 const most_listed = 40
@@ -62,19 +66,30 @@ pub fn in_frame(marks: [Mark], frame: Frame) -> List<Circle> {
     }
   }
 
+  circles.sort_by(circle => Int(circle.mark.kind))
   circles
 }
 
 pub fn Circle.reserve(self, edit layout: Layout) { layout.avoid_square(@centre, radius + 8.0) }
 
-pub fn Circle.draw(self) -> Html {
+pub fn Circle.ring(self) -> Area {
+  Point { x, y } = @centre
+  Area { left: x - reach, top: y - reach, right: x + reach, bottom: y + reach }
+}
+
+pub fn Circle.draw(self, number_place: Area?) -> Html {
   colour = colour_of(@mark.kind)
-  x = @centre.x
-  y = @centre.y
+  number: Html = if number_place is some(place) {
+    x = (place.left + place.right) / 2.0
+    "<text class=\"number\" x=\"{px(x)}\" y=\"{px(place.bottom - 3.0)}\">{@number}</text>"
+  } else {
+    ""
+  }
+
   """
     <g fill="{colour}"><title>{@words()}</title>
-    <circle class="conflict" cx="{px(x)}" cy="{px(y)}" r="{px(radius)}" stroke="{colour}"/>
-    <text class="number" x="{px(x + radius + 8.0)}" y="{px(y - 4.0)}">{@number}</text></g>
+    <circle class="conflict" cx="{px(@centre.x)}" cy="{px(@centre.y)}" r="{px(radius)}" stroke="{colour}"/>
+    {number}</g>
 
     """
 }
@@ -86,7 +101,7 @@ fn Circle.words(self) -> Text {
 // Returns the lines of the list. It says how many it leaves out, so that a chart of part of the day
 // can't pass for a clean timetable.
 pub fn notes(circles: [Circle], mark_count: Int) -> List<Text> {
-  var shown = copy circles
+  var shown = circles.sorted_by(circle => circle.number)
   shown.dedup_by(circle => circle.number)
   var lines = shown.first_items(most_listed).map(circle => circle.words())
   if shown.size > most_listed {

@@ -1,5 +1,6 @@
 // Where times and distances fall on the page. Here a time is a count of seconds from the plot's
 // left edge, so it doesn't go round at midnight, and may be off either side.
+import ./areas { Area }
 import ./clock { Time, day, minute }
 import ./spans { Span }
 import ./timetable { Station, Train }
@@ -58,6 +59,10 @@ table letter_width(letter: Char) -> F64 {
 pub fn Frame.right(self) -> F64 { @left + @width }
 
 pub fn Frame.bottom(self) -> F64 { @top + @height }
+
+pub fn Frame.plot(self) -> Area {
+  Area { left: @left, top: @top, right: @right(), bottom: @bottom() }
+}
 
 pub fn Frame.pixels_for(self, seconds: Int) -> F64 { @width * F64(seconds) / F64(@shown.length) }
 

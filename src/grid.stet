@@ -1,7 +1,8 @@
 // Draws the paper that the trains go on: times across the page, and stations down it.
 import markup
+import ./areas { Area }
 import ./clock { hour, minute }
-import ./frame { Frame, px }
+import ./frame { Frame, px, row_height, text_width }
 import ./timetable { Station, kilometres_text }
 
 // Each divides those after it, so that every time that's written has a line.
@@ -10,6 +11,9 @@ const steps = [minute, 5 * minute, 10 * minute, 30 * minute, hour, 2 * hour]
 // On a wide chart the stations are named again this often, in pixels, for a reader who has
 // scrolled.
 const names_every = 1400.0
+
+// The space between the plot and the words in its margins.
+const gutter = 14.0
 
 pub fn draw(frame: Frame) -> Html { "<g id='grid'>\n{times(frame)}{stations(frame)}</g>\n" }
 
@@ -69,15 +73,54 @@ fn station_row(frame: Frame, station: Station, name_y: F64) -> List<Html> {
   var parts: List<Html> = [
     "<line class='{style}' x1='{left}' y1='{y}' x2='{right}' y2='{y}'/>\n",
     "<text class='{name_style} end' x='{px(frame.left - 66.0)}' y='{baseline}'>{station.name}</text>\n",
-    "<text class='km end' x='{px(frame.left - 14.0)}' y='{baseline}'>{kilometres_text(station.metres)}</text>\n",
-    "<text class='{name_style}' x='{px(frame.right() + 14.0)}' y='{baseline}'>{station.name}<tspan class='km'>{tracks}</tspan></text>\n",
+    "<text class='km end' x='{px(frame.left - gutter)}' y='{baseline}'>{kilometres_text(station.metres)}</text>\n",
+    "<text class='{name_style}' x='{px(frame.right() + gutter)}' y='{baseline}'>{station.name}<tspan class='km'>{tracks}</tspan></text>\n",
   ]
 
-  var x = frame.left + names_every
-  while x < frame.right() - names_every / 2.0 {
+  for x in repeats(frame) {
     parts.push("<text class='km' x='{px(x)}' y='{px(name_y - 4.0)}'>{station.name}</text>\n")
-    x += names_every
   }
 
   parts
+}
+
+// Returns the left end of each column of names on the plot.
+fn repeats(frame: Frame) -> List<F64> {
+  var columns = List<F64>(), x = frame.left + names_every
+  while x < frame.right() - names_every / 2.0 {
+    columns.push(x)
+    x += names_every
+  }
+
+  columns
+}
+
+// Returns what the stations take up beside the plot.
+pub fn in_margins(frame: Frame) -> List<Area> {
+  var taken = List<Area>()
+  for name_y in frame.name_heights() {
+    (top, bottom) = (name_y - row_height / 2.0, name_y + row_height / 2.0)
+    taken.push(Area { left: 0.0, top, right: frame.left - gutter, bottom })
+    taken.push(Area {
+      left: frame.right() + gutter,
+      top,
+      right: frame.right() + frame.left,
+      bottom,
+    })
+  }
+
+  taken
+}
+
+// Returns what the stations take up where they're named again.
+pub fn on_plot(frame: Frame) -> List<Area> {
+  var taken = List<Area>()
+  for at, name_y in frame.name_heights() {
+    width = text_width(frame.stations[at].name, 11.0)
+    for x in repeats(frame) {
+      taken.push(Area { left: x, top: name_y - row_height, right: x + width, bottom: name_y })
+    }
+  }
+
+  taken
 }

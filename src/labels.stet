@@ -1,4 +1,5 @@
 // Finds a clear place for each label along the slope of its line.
+import ./areas { Area, Cell, whole }
 import ./frame { Point }
 
 // The middle of the line that the text sits on, which is turned `degrees` clockwise.
@@ -6,9 +7,6 @@ pub data Label { at: Point, degrees: F64 }
 
 // A straight piece of a line, from left to right.
 data Segment { from: Point, to: Point }
-
-// The page is divided into square cells, to keep track of what's where.
-type Cell = (Int, Int)
 
 pub type Layout { left: F64, right: F64, lines: Map<Cell, Int> = Map(), covered: Set<Cell> = Set() }
 
@@ -35,12 +33,11 @@ pub fn Layout.avoid_line(edit self, points: [Point]) {
 }
 
 pub fn Layout.avoid_square(edit self, centre: Point, reach: F64) {
-  (left, top) = cell_of(Point { x: centre.x - reach, y: centre.y - reach })
-  (right, bottom) = cell_of(Point { x: centre.x + reach, y: centre.y + reach })
-  for column in left..=right {
-    for row in top..=bottom { @covered.add((column, row)) }
-  }
+  Point { x, y } = centre
+  @avoid_area(Area { left: x - reach, top: y - reach, right: x + reach, bottom: y + reach })
 }
+
+pub fn Layout.avoid_area(edit self, area: Area) { @covered.extend(area.cells(cell_size)) }
 
 // Returns the clearest place for text of this width, which later labels then avoid. There's always
 // one, however crowded the chart is, unless the line is off the plot.
@@ -107,7 +104,3 @@ fn Segment.length(self) -> F64 { (@to.x - @from.x).hypot(@to.y - @from.y) }
 fn Segment.degrees(self) -> F64 { (@to.y - @from.y).atan2(@to.x - @from.x).to_degrees() }
 
 fn cell_of(point: Point) -> Cell { (whole(point.x / cell_size), whole(point.y / cell_size)) }
-
-fn whole(value: F64) -> Int {
-  value.floor().to_int() else panic("the page has a finite size")
-}

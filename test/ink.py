@@ -1,25 +1,33 @@
 """Where a chart puts its ink, with words measured in its own font. A shape is a list of corners."""
 import re
+from functools import lru_cache
 from math import cos, hypot, radians, sin
 
 from lettering import WIDTHS
 
-ASCENT, DESCENT = 0.905, 0.212  # As shares of the font's size.
+ASCENT, DESCENT, FIGURE_HEIGHT = 0.905, 0.212, 0.73  # As shares of the font's size.
 
 
 def numbers(element, names):
     return [float(element.get(name, 0)) for name in names.split()]
 
 
+@lru_cache(None)
+def font_sizes(style):
+    return dict(re.findall(r"(\w+) {[^}]*font-size: (\d+)px", style))
+
+
 def shape_of(page, text, transform=None):
     """`transform` is that of the group that the text is in."""
     classes = text.get("class", "").split()
-    sizes = dict(re.findall(r"(\w+) {[^}]*font-size: (\d+)px", page.findtext("style")))
+    sizes = font_sizes(page.findtext("style"))
     size = next(int(sizes[name]) for name in classes + ["text"] if name in sizes)
     width = sum(WIDTHS[letter] for letter in "".join(text.itertext())) * size / 1000
     x, y = numbers(text, "x y")
     x -= width if "end" in classes else width / 2 if {"number", "time", "times"} & {*classes} else 0
-    top, bottom = y - ASCENT * size, y + DESCENT * size
+    is_on_time_axis = re.fullmatch(r"\d\d:\d\d|km", text.text)  # These have no tails or accents.
+    ascent, descent = (FIGURE_HEIGHT, 0) if is_on_time_axis else (ASCENT, DESCENT)
+    top, bottom = y - ascent * size, y + descent * size
     dx, dy, angle = map(float, re.findall(r"-?[\d.]+", transform or "0 0 0"))
     across, down = cos(radians(angle)), sin(radians(angle))
     corners = [(x, top), (x + width, top), (x + width, bottom), (x, bottom)]

@@ -16,8 +16,8 @@ COLOURS = ["#e8730c", "#c2188f", "#d91e1e"]  # The most serious is last.
 RING = 12.1  # To the outside of its stroke.
 
 # A number is within NEAR pixels of its circle's centre. It's left out only if CROWD circles or more
-# that are as serious, with its own, are within twice that.
-NEAR, CROWD = 50, 6
+# that are as serious, with its own, are within 100.
+NEAR, CROWD = 75, 6
 
 Circle = namedtuple("Circle", "number rank centre label")
 
@@ -51,8 +51,12 @@ def check_circles(page):
             assert over.rank > under.rank, f"a number on a ring that's as serious: {pair}"
             seen["a number on a lesser ring"] += 1
 
-    words = [shape_of(page, text) for text in page.findall("g[@id='grid']/text")]
-    margins = [shape for shape in words if not is_inside(shape, *plot_of(page))]
+    left, _, right, _ = plot_of(page)
+    margins = [
+        shape_of(page, text)
+        for text in page.findall("g[@id='grid']/text")
+        if "time" in text.get("class") or not left < float(text.get("x")) < right
+    ]
     for number, rank, centre, label in circles:
         if label:
             assert distance(centre, label) < NEAR, f"{number} is far from its circle"
@@ -60,7 +64,7 @@ def check_circles(page):
             near = [shape for shape in margins if distance(centre, shape) < 2 * NEAR]
             assert not any(overlap(label, shape) for shape in near), f"{number} is on the margin"
         else:
-            crowd = sum(c.rank >= rank and dist(c.centre, centre) < 2 * NEAR for c in circles)
+            crowd = sum(c.rank >= rank and dist(c.centre, centre) < 100 for c in circles)
             assert crowd >= CROWD, f"{number} is left out, in a crowd of {crowd}"
             seen["a number that's left out"] += 1
 
@@ -72,7 +76,7 @@ def random_timetable(rng, start):
         km.append(km[-1] + rng.choice([0.125, 2, 6, 30, 200]))
     rows = [f"station {at} S{index} passing {rng.choice([0, 0, 1])}" for index, at in enumerate(km)]
     spread = rng.choice([5, 600, 3600])
-    for train in range(rng.randint(2, 10)):
+    for train in range(rng.choice([2, 3, 5, 8, 12, 25])):
         first, last = rng.sample(range(len(km)), 2)
         step = 1 if first < last else -1
         rows.append(f"train T{train}{'x' * rng.choice([0, 0, 9])}" if train else "extra X")

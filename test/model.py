@@ -12,6 +12,7 @@ from math import atan2, degrees, hypot
 
 sys.dont_write_bytecode = True
 
+import legibility
 import railway
 from picture import ROUNDING, Picture, seconds_in
 from railway import DAY, Call, Line, clock
@@ -207,6 +208,7 @@ def check_circles(timetable, picture, marks):
         assert colour == colour_for(reasons), f"circle {number}'s colour"
         location = location_of(timetable.line, spot)
         assert tooltip == f"{number}. {clock(time)}, {location}: {'; '.join(reasons)}", tooltip
+    legibility.check_circles(picture.page)
 
 
 def corners_of(run):

@@ -71,11 +71,11 @@ class Picture:
 
     def circles(self):
         """Returns the number, the time, the height, the colour and the tooltip of each."""
-        return [
-            (int(number.text), self.time_at(x), y, circle.get("stroke"), tooltip.text)
-            for tooltip, circle, number in self.in_group("conflicts", "g")
+        return sorted(
+            (int(tooltip.text.split(".")[0]), self.time_at(x), y, circle.get("stroke"), tooltip.text)
+            for tooltip, circle, *_ in self.in_group("conflicts", "g")
             for x, y in [numbers(circle, "cx cy")]
-        ]
+        )
 
     def bars(self):
         """Returns the first and last departure of each."""
