@@ -133,6 +133,20 @@ test "bad input is named, and exits with 2" with scenarios {
   })
 }
 
+test "a window's label doesn't run out of the plot" with scenarios {
+  with_tool(() => {
+    expect run_command("chart -", input: example).stdout
+      .contains(">23:38:00 to 23:52:07</text></g>")
+
+    // Only two minutes of the window are shown, which is no room for its label.
+    cut_short = run_command("chart - --from 22:00 --to 23:40", input: example).stdout
+    expect not cut_short.contains(">23:38:00 to 23:52:07</text></g>")
+    for number in ["701", "101", "301", "703", "103", "102", "702", "104", "302", "X1"] {
+      expect cut_short.contains(">{number}</text></g>")
+    }
+  })
+}
+
 // Changes one byte of the example, or cuts it off there.
 test "a damaged timetable is refused or drawn, and never crashes" (position: u16, new_byte: u8?) {
   set_time_limit(120s)
