@@ -69,6 +69,22 @@ def check_circles(page):
             seen["a number that's left out"] += 1
 
 
+def labels_of(page, kind):
+    """Returns the words and the shape of each label of this class."""
+    return [
+        (text.text, shape_of(page, text, group.get("transform")))
+        for group in page.findall("g[@id='labels']/g")
+        for text in group
+        if kind in text.get("class").split()
+    ]
+
+
+def check_window_labels(page):
+    for words, shape in labels_of(page, "times"):
+        assert is_inside(shape, *plot_of(page)), f"out of the plot: {words}"
+        seen["a window's label"] += 1
+
+
 def random_timetable(rng, start):
     """Some of its stations are close together, and so are its trains."""
     km = [0]
@@ -100,6 +116,7 @@ def check(timetable, view):
     try:
         page = chart(timetable, *view)
         check_circles(page)
+        check_window_labels(page)
     except AssertionError:
         print(timetable, *view, sep="\n")
         raise
