@@ -133,6 +133,8 @@ number is left out only if each of its places is taken by a margin, or by the ri
 conflict that's at least as serious. Its circle is still drawn, with the number in its tooltip, and a
 larger `--scale` gives more room.
 
+A window's label lies inside the plot, or is left out. Every train keeps its number.
+
 ## What's proved, and what's tested
 
 These are proved for every timetable that's accepted, to the second and across midnight.

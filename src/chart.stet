@@ -7,7 +7,7 @@ import ./clock
 import ./findings { Findings, Room }
 import ./frame { Frame, Point, Scale, points_text, px, text_width }
 import ./grid
-import ./labels { Layout }
+import ./labels { Label, Layout }
 import ./marks { Kind }
 import ./numbering
 import ./report
@@ -119,20 +119,21 @@ fn draw_labels(
   for circle in circled { circle.reserve(edit layout) }
   for area in taken { layout.avoid_area(area) }
   for run in runs {
-    parts.push(draw_label(edit layout, run.points, run.number, run.colour, "number"))
+    label = layout.place(run.points, text_width(run.number, 11.0)) else continue
+    parts.push(draw_label(label, run.number, run.colour, "number"))
   }
 
   for band in bands {
     middle = band.middle else continue
     words = report.departures_text(band.window.departures)
-    parts.push(draw_label(edit layout, middle, words, band.label_colour(), band.class("times")))
+    label = layout.place(middle, text_width(words, 11.0), inside: frame.plot()) else continue
+    parts.push(draw_label(label, words, band.label_colour(), band.class("times")))
   }
 
   parts
 }
 
-fn draw_label(edit layout: Layout, line: [Point], words: Str, colour: Str, class: Str) -> Html {
-  label = layout.place(line, text_width(words, 11.0)) else return ""
+fn draw_label(label: Label, words: Str, colour: Str, class: Str) -> Html {
   transform = "translate({px(label.at.x)} {px(label.at.y)}) rotate({px(label.degrees)})"
   "<g transform='{transform}'><text class='{class}' fill='{colour}' y='-4'>{words}</text></g>\n"
 }

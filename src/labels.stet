@@ -12,6 +12,10 @@ pub type Layout { left: F64, right: F64, lines: Map<Cell, Int> = Map(), covered:
 
 const cell_size = 6.0
 
+// How far a label's ink goes beyond the ends of its letters, and above its line.
+const outline = 1.5
+const tallest = 16.0
+
 // Where a label may go on a segment, with the best first.
 const shares = [0.5, 0.3, 0.7]
 
@@ -40,12 +44,13 @@ pub fn Layout.avoid_square(edit self, centre: Point, reach: F64) {
 pub fn Layout.avoid_area(edit self, area: Area) { @covered.extend(area.cells(cell_size)) }
 
 // Returns the clearest place for text of this width, which later labels then avoid. There's always
-// one, however crowded the chart is, unless the line is off the plot.
-pub fn Layout.place(edit self, points: [Point], width: F64) -> Label? {
+// one, however crowded the chart is, unless the line is off the plot or no place is all `inside`.
+pub fn Layout.place(edit self, points: [Point], width: F64, inside: Area? = none) -> Label? {
   var choices = List<(Int, Label)>()
   for segment in @visible_segments(points) {
     for share in shares {
       label = Label { at: segment.point_at(share), degrees: segment.degrees() }
+      if inside is some(bounds) and not bounds.holds(label.area(width)) { continue }
       overhangs = segment.length() * min(share, 1.0 - share) < width / 2.0
       cost = @crowding(label, width)
         + (if overhangs { cost_of_overhanging } else { 0 })
@@ -77,6 +82,21 @@ fn cells_along(label: Label, width: F64, height: F64) -> List<Cell> {
       y: label.at.y + along * down - height * across,
     })
   })
+}
+
+// Returns the least area that holds text of this width, with its outline.
+fn Label.area(self, width: F64) -> Area {
+  (across, down) = (@degrees.to_radians().cos(), @degrees.to_radians().sin())
+  (along, up) = (width / 2.0 + outline, tallest / 2.0)
+  (x, y) = (@at.x + up * down, @at.y - up * across)
+  half_width = along * across + up * down.abs()
+  half_height = along * down.abs() + up * across
+  Area {
+    left: x - half_width,
+    top: y - half_height,
+    right: x + half_width,
+    bottom: y + half_height,
+  }
 }
 
 fn Layout.visible_segments(self, points: [Point]) -> List<Segment> {

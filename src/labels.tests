@@ -33,3 +33,10 @@ test "a label goes on a slope and not on a stop, and has a place however crowded
       == 45.0
   }
 }
+
+test "a label that has to be inside an area moves to where it is, or is left out" {
+  var layout = Layout(0.0, 1000.0)
+  lower = Area { left: 0.0, top: 100.0, right: 1000.0, bottom: 200.0 }
+  expect layout.place(falling, 30.0, inside: lower)?.at == point(140.0, 140.0)
+  expect layout.place(falling, 130.0, inside: lower) is none
+}
