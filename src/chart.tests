@@ -1,4 +1,5 @@
 import ./findings
+import ./reader
 import ./samples
 
 fn chart_of(trains: Str, view: View = View {}) -> Text {
@@ -121,4 +122,28 @@ test "an overtake is drawn over a lesser conflict at its spot, and their numbers
   expect circles_drawn.size == 2 and circles_drawn[1].contains(circles.colour_of(:overtake))
   (first, second) = (place_of(1, chart), place_of(2, chart))
   expect max((first.x - second.x).abs(), (first.y - second.y).abs()) >= 12.0
+}
+
+test "a name that's been moved is joined to its line in both margins" {
+  timetable = reader.parse("""
+    headway 3m
+    station 0 A
+    station 470 B
+    station 480 C
+    station 484 D
+    station 486 E
+    station 490 F
+    station 492 G
+    train 1
+    06:00 A
+    08:00 08:10 C
+    08:20 G
+    """)
+  chart = svg(timetable, findings.about(timetable), View {})
+  joins = chart.lines().filter(line => line.starts_with("<line class='join'"))
+
+  // The first and last names stay level. C's line is at 736.88, which is level with F's name.
+  expect joins.size == 10
+  expect joins.count(join => join.contains("y1='736.88'") and join.contains("y2='688'")) == 2
+  expect not chart_of(night_train).contains("class='join'")
 }
