@@ -8,7 +8,7 @@ from math import dist
 
 sys.dont_write_bytecode = True
 
-from ink import distance, is_inside, numbers, overlap, plot_of, shape_of
+from ink import distance, is_inside, numbers, overlap, plot_of, shape_of, station_lines
 from lettering import chart
 from railway import DAY, clock
 
@@ -85,6 +85,46 @@ def check_window_labels(page):
         seen["a window's label"] += 1
 
 
+def check_names(page):
+    """Each name is level with its station's line, or a stroke leads from the line to it."""
+    left, _, right, _ = plot_of(page)
+    texts = page.findall("g[@id='grid']/text")
+    strokes = [
+        [numbers(line, "x1 y1"), numbers(line, "x2 y2")]
+        for line in page.findall("g[@id='grid']/line[@class='join']")
+    ]
+    unused = list(strokes)
+    for index, line in enumerate(station_lines(page)):
+        height = float(line.get("y1"))
+        names = [text for text in texts if text.text == f"S{index}"]
+        if abs(float(names[0].get("y")) - 4.5 - height) < 0.005:
+            continue
+        for name in names:
+            x, shape = float(name.get("x")), shape_of(page, name)
+            if x < left:  # The distance is between the name and the plot.
+                x, shape = left, shape_of(page, texts[texts.index(name) + 1])
+            joins = [
+                [start, end]
+                for start, end in unused
+                if start[1] == height
+                and (left < start[0] < right if left < x < right else start[0] in (left, right))
+                and shape[0][1] < end[1] < shape[2][1]
+                and distance(end, shape) < 5
+            ]
+            assert joins, f"nothing joins S{index} to its line"
+            unused.remove(joins[0])
+            seen["a join on the plot" if left < x < right else "a join in a margin"] += 1
+    assert not unused, "a stroke joins nothing"
+
+    words = [(text.text, shape_of(page, text)) for text in texts]
+    labels = labels_of(page, "number") + labels_of(page, "times")
+    labels += [(circle.number, circle.label) for circle in circles_of(page) if circle.label]
+    for stroke in strokes:
+        is_in_margin = not left < stroke[0][0] < right
+        for text, shape in words + (labels if is_in_margin else []):
+            assert not overlap(stroke, shape), f"a stroke crosses {text}"
+
+
 def random_timetable(rng, start):
     """Some of its stations are close together, and so are its trains."""
     km = [0]
@@ -117,6 +157,7 @@ def check(timetable, view):
         page = chart(timetable, *view)
         check_circles(page)
         check_window_labels(page)
+        check_names(page)
     except AssertionError:
         print(timetable, *view, sep="\n")
         raise
