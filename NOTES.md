@@ -27,6 +27,7 @@ None.
 14. Saving a chart never destroys a timetable, finished or not.
 15. No lesser conflict hides an impossible overtake on the chart. It never covers a more serious one's
     ring or number, or takes the room for that number.
+16. A station's name is level with its own line or joined to it, and distances stay to scale.
 
 ## Other rules
 - Single-track and four-track sections can't be described. Any train may use any of its direction's
@@ -52,6 +53,10 @@ None.
 - Circles are all one size, so a lesser ring at the very same point can't be seen. Its number can.
 - Conflicts are numbered from the end of the day's longest break in service, the same way in the chart
   and in `check`. The chart lists the first 40 that it shows, and counts the rest.
+- Where a wide chart names the stations again among the trains, a moved name is joined to its line too.
+  Labels and numbers keep off those names and strokes if they have somewhere else to go.
+- A train's number that would lie on a name or a stroke in a margin is moved in from its line, just on
+  to the plot, unless the plot is narrower than the number.
 - There are seven colours for classes, so the eighth class has the colour of the first.
 - Both ends of a window are times at which the extra can leave. Conflicts among the other trains don't
   close a window, unless the extra would be part of one.

@@ -133,6 +133,9 @@ number is left out only if each of its places is taken by a margin, or by the ri
 conflict that's at least as serious. Its circle is still drawn, with the number in its tooltip, and a
 larger `--scale` gives more room.
 
+Stations' lines are always to scale. Names that would overlap are moved apart, and each that's been
+moved is joined to its own line by a thin stroke, in both margins.
+
 A window's label lies inside the plot, or is left out. Every train keeps its number.
 
 ## What's proved, and what's tested

@@ -110,14 +110,15 @@ fn draw_labels(
   runs: [Run],
   bands: [Band],
   circled: [Circle],
-  taken: [Area],
+  number_places: [Area],
   frame: Frame,
 ) -> List<Html> {
   var layout = Layout(frame.left, frame.right()), parts = List<Html>()
   for run in runs { layout.avoid_line(run.points) }
   for band in bands { layout.avoid_line([band.opens, band.closes]) }
   for circle in circled { circle.reserve(edit layout) }
-  for area in taken { layout.avoid_area(area) }
+  for area in number_places + grid.on_plot(frame) { layout.avoid_area(area) }
+  for area in grid.in_margins(frame) { layout.avoid_margin(area) }
   for run in runs {
     label = layout.place(run.points, text_width(run.number, 11.0)) else continue
     parts.push(draw_label(label, run.number, run.colour, "number"))
@@ -135,7 +136,14 @@ fn draw_labels(
 
 fn draw_label(label: Label, words: Str, colour: Str, class: Str) -> Html {
   transform = "translate({px(label.at.x)} {px(label.at.y)}) rotate({px(label.degrees)})"
-  "<g transform='{transform}'><text class='{class}' fill='{colour}' y='-4'>{words}</text></g>\n"
+  if label.nudge == 0.0 {
+    return "<g transform='{transform}'><text class='{class}' fill='{colour}' y='-4'>{words}</text></g>\n"
+  }
+
+  // The nudge is across the page, and the text's own axes are turned.
+  x = label.nudge * label.degrees.to_radians().cos()
+  y = -4.0 - label.nudge * label.degrees.to_radians().sin()
+  "<g transform='{transform}'><text class='{class}' fill='{colour}' x='{px(x)}' y='{px(y)}'>{words}</text></g>\n"
 }
 
 fn room_notes(timetable: Timetable, room: Room) -> Section {

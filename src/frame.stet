@@ -17,6 +17,7 @@ pub data Frame {
   top: F64,
   width: F64,
   height: F64,
+  gutter: F64,  // The space between the plot and the words in its margins.
 }
 
 // The least distance between the names of two stations.
@@ -25,11 +26,13 @@ pub const row_height = 16.0
 const least_width = 1200.0
 const least_default_scale = 8.0
 const header_height = 132.0
+const least_gutter = 14.0
+const widest_gutter = 74.0
 
 pub fn Frame.new(stations: [Station], shown: Span, scale: Scale?) -> Frame {
   minutes = F64(shown.length) / F64(minute)
   longest_name = stations.map(station => text_width(station.name, 13.0)).max() else 0.0
-  Frame {
+  narrow = Frame {
     shown,
     stations,
     left: (longest_name + 84.0).ceil(),
@@ -40,7 +43,17 @@ pub fn Frame.new(stations: [Station], shown: Span, scale: Scale?) -> Frame {
       max(minutes * least_default_scale, least_width)
     },
     height: max(620.0, 44.0 * F64(stations.size)),
+    gutter: least_gutter,
   }
+
+  // The strokes that join names to their lines need room, or they'd be too steep to follow.
+  var gutter = least_gutter
+  for at, name_y in narrow.name_heights() {
+    moved = (name_y - narrow.y(stations[at].metres)).abs()
+    gutter = max(gutter, min(least_gutter + (moved / 2.0).floor(), widest_gutter))
+  }
+
+  Frame { ..narrow, left: narrow.left + gutter - least_gutter, gutter }
 }
 
 // An SVG can't measure its own text, so this is a generous estimate.

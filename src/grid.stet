@@ -12,9 +12,6 @@ const steps = [minute, 5 * minute, 10 * minute, 30 * minute, hour, 2 * hour]
 // scrolled.
 const names_every = 1400.0
 
-// The space between the plot and the words in its margins.
-const gutter = 14.0
-
 pub fn draw(frame: Frame) -> Html { "<g id='grid'>\n{times(frame)}{stations(frame)}</g>\n" }
 
 fn step_of_at_least(frame: Frame, pixels: F64) -> Int {
@@ -56,7 +53,7 @@ fn times(frame: Frame) -> List<Html> {
 fn stations(frame: Frame) -> List<Html> {
   name_heights = frame.name_heights()
   var parts: List<Html> = [
-    "<text class='km end' x='{px(frame.left - 26.0)}' y='{px(frame.top - 16.0)}'>km</text>\n",
+    "<text class='km end' x='{px(frame.left - frame.gutter - 12.0)}' y='{px(frame.top - 16.0)}'>km</text>\n",
   ]
   for at, station in frame.stations { parts += station_row(frame, station, name_heights[at]) }
   parts
@@ -72,16 +69,47 @@ fn station_row(frame: Frame, station: Station, name_y: F64) -> List<Html> {
   right = px(frame.right())
   var parts: List<Html> = [
     "<line class='{style}' x1='{left}' y1='{y}' x2='{right}' y2='{y}'/>\n",
-    "<text class='{name_style} end' x='{px(frame.left - 66.0)}' y='{baseline}'>{station.name}</text>\n",
-    "<text class='km end' x='{px(frame.left - gutter)}' y='{baseline}'>{kilometres_text(station.metres)}</text>\n",
-    "<text class='{name_style}' x='{px(frame.right() + gutter)}' y='{baseline}'>{station.name}<tspan class='km'>{tracks}</tspan></text>\n",
+    "<text class='{name_style} end' x='{px(frame.left - frame.gutter - 52.0)}' y='{baseline}'>{station.name}</text>\n",
+    "<text class='km end' x='{px(frame.left - frame.gutter)}' y='{baseline}'>{kilometres_text(station.metres)}</text>\n",
+    "<text class='{name_style}' x='{px(frame.right() + frame.gutter)}' y='{baseline}'>{station.name}<tspan class='km'>{tracks}</tspan></text>\n",
   ]
 
   for x in repeats(frame) {
     parts.push("<text class='km' x='{px(x)}' y='{px(name_y - 4.0)}'>{station.name}</text>\n")
   }
 
+  if not is_moved(frame, station, name_y) { return parts }
+  length = frame.gutter - 2.0
+  parts.push(join(frame.left, y, frame.left - length, name_y))
+  parts.push(join(frame.right(), y, frame.right() + length, name_y))
+  for x in repeats(frame) { parts.push(join(x - frame.gutter, y, x - 2.0, name_y - 4.0)) }
   parts
+}
+
+fn is_moved(frame: Frame, station: Station, name_y: F64) -> Bool {
+  px(name_y) != px(frame.y(station.metres))
+}
+
+// Draws a stroke from a station's line to its name.
+fn join(line_x: F64, line_y: Str, name_x: F64, name_y: F64) -> Html {
+  "<line class='join' x1='{px(line_x)}' y1='{line_y}' x2='{px(name_x)}' y2='{px(name_y)}' stroke='#737c88' stroke-width='0.7'/>\n"
+}
+
+// Returns the top and bottom of each bunch of such strokes.
+fn joined_heights(frame: Frame) -> List<(F64, F64)> {
+  var bunches = List<(F64, F64)>()
+  for at, name_y in frame.name_heights() {
+    if not is_moved(frame, frame.stations[at], name_y) { continue }
+    y = frame.y(frame.stations[at].metres)
+    (top, bottom) = (min(y, name_y), max(y, name_y))
+    if edit bunches.last() is some(bunch) and top <= bunch.1 {
+      bunch.1 = bottom
+    } else {
+      bunches.push((top, bottom))
+    }
+  }
+
+  bunches
 }
 
 // Returns the left end of each column of names on the plot.
@@ -100,13 +128,18 @@ pub fn in_margins(frame: Frame) -> List<Area> {
   var taken = List<Area>()
   for name_y in frame.name_heights() {
     (top, bottom) = (name_y - row_height / 2.0, name_y + row_height / 2.0)
-    taken.push(Area { left: 0.0, top, right: frame.left - gutter, bottom })
+    taken.push(Area { left: 0.0, top, right: frame.left - frame.gutter, bottom })
     taken.push(Area {
-      left: frame.right() + gutter,
+      left: frame.right() + frame.gutter,
       top,
       right: frame.right() + frame.left,
       bottom,
     })
+  }
+
+  for (top, bottom) in joined_heights(frame) {
+    taken.push(Area { left: frame.left - frame.gutter, top, right: frame.left, bottom })
+    taken.push(Area { left: frame.right(), top, right: frame.right() + frame.gutter, bottom })
   }
 
   taken
@@ -119,6 +152,12 @@ pub fn on_plot(frame: Frame) -> List<Area> {
     width = text_width(frame.stations[at].name, 11.0)
     for x in repeats(frame) {
       taken.push(Area { left: x, top: name_y - row_height, right: x + width, bottom: name_y })
+    }
+  }
+
+  for (top, bottom) in joined_heights(frame) {
+    for x in repeats(frame) {
+      taken.push(Area { left: x - frame.gutter, top: top - 4.0, right: x, bottom })
     }
   }
 

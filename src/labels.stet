@@ -2,13 +2,20 @@
 import ./areas { Area, Cell, whole }
 import ./frame { Point }
 
-// The middle of the line that the text sits on, which is turned `degrees` clockwise.
-pub data Label { at: Point, degrees: F64 }
+// The middle of the line that the text sits on, which is turned `degrees` clockwise. The text is
+// moved `nudge` to the right of there, to keep it off a margin.
+pub data Label { at: Point, degrees: F64, nudge: F64 = 0.0 }
 
 // A straight piece of a line, from left to right.
 data Segment { from: Point, to: Point }
 
-pub type Layout { left: F64, right: F64, lines: Map<Cell, Int> = Map(), covered: Set<Cell> = Set() }
+pub type Layout {
+  left: F64,
+  right: F64,
+  margins: List<Area> = [],
+  lines: Map<Cell, Int> = Map(),
+  covered: Set<Cell> = Set(),
+}
 
 const cell_size = 6.0
 
@@ -43,6 +50,12 @@ pub fn Layout.avoid_square(edit self, centre: Point, reach: F64) {
 
 pub fn Layout.avoid_area(edit self, area: Area) { @covered.extend(area.cells(cell_size)) }
 
+// A label that would lie on this area beside the plot is nudged in, if the plot is wide enough.
+pub fn Layout.avoid_margin(edit self, area: Area) {
+  @avoid_area(area)
+  @margins.push(area)
+}
+
 // Returns the clearest place for text of this width, which later labels then avoid. There's always
 // one, however crowded the chart is, unless the line is off the plot or no place is all `inside`.
 pub fn Layout.place(edit self, points: [Point], width: F64, inside: Area? = none) -> Label? {
@@ -59,9 +72,16 @@ pub fn Layout.place(edit self, points: [Point], width: F64, inside: Area? = none
     }
   }
 
-  (_, best) = try choices.min_by(choice => choice.0)
+  (_, clearest) = try choices.min_by(choice => choice.0)
+  best = Label { ..clearest, nudge: @nudge_for(clearest.area(width)) }
   for height in [2.0, 6.0, 10.0, 14.0] { @covered.extend(cells_along(best, width + 8.0, height)) }
   best
+}
+
+fn Layout.nudge_for(self, area: Area) -> F64 {
+  fits = area.right - area.left <= @right - @left
+  if not (fits and @margins.any(margin => margin.meets(area))) { return 0.0 }
+  if area.left < @left { @left - area.left } else { @right - area.right }
 }
 
 fn Layout.crowding(self, label: Label, width: F64) -> Int {
@@ -78,7 +98,7 @@ fn cells_along(label: Label, width: F64, height: F64) -> List<Cell> {
   List.filled_by(steps + 1, step => {
     along = width * (F64(step) / F64(steps) - 0.5)
     cell_of(Point {
-      x: label.at.x + along * across + height * down,
+      x: label.at.x + label.nudge + along * across + height * down,
       y: label.at.y + along * down - height * across,
     })
   })
@@ -88,7 +108,7 @@ fn cells_along(label: Label, width: F64, height: F64) -> List<Cell> {
 fn Label.area(self, width: F64) -> Area {
   (across, down) = (@degrees.to_radians().cos(), @degrees.to_radians().sin())
   (along, up) = (width / 2.0 + outline, tallest / 2.0)
-  (x, y) = (@at.x + up * down, @at.y - up * across)
+  (x, y) = (@at.x + @nudge + up * down, @at.y - up * across)
   half_width = along * across + up * down.abs()
   half_height = along * down.abs() + up * across
   Area {

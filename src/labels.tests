@@ -40,3 +40,13 @@ test "a label that has to be inside an area moves to where it is, or is left out
   expect layout.place(falling, 30.0, inside: lower)?.at == point(140.0, 140.0)
   expect layout.place(falling, 130.0, inside: lower) is none
 }
+
+test "a label is nudged off the words in a margin, just far enough to be on the plot" {
+  var layout = Layout(100.0, 200.0)
+  layout.avoid_margin(Area { left: 0.0, top: 0.0, right: 90.0, bottom: 100.0 })
+  layout.avoid_margin(Area { left: 210.0, top: 0.0, right: 300.0, bottom: 100.0 })
+  (from, to, middle) = each((0.0, 110.0, 130.0), (190.0, 300.0, 170.0))
+  label = layout.place([point(from, 50.0), point(to, 50.0)], 57.0) else panic("it's on the plot")
+  expect label.at.x + label.nudge == middle
+  expect layout.place([point(from, 200.0), point(to, 200.0)], 57.0)?.nudge == 0.0
+}

@@ -85,6 +85,17 @@ def check_window_labels(page):
         seen["a window's label"] += 1
 
 
+def check_train_numbers(page):
+    """One that's been moved off its line is still by it, at an edge of the plot."""
+    left, _, right, _ = plot_of(page)
+    for group in page.findall("g[@id='labels']/g"):
+        if group[0].get("x"):
+            xs = [x for x, _ in shape_of(page, group[0], group.get("transform"))]
+            gap = min(min(xs) - left, right - max(xs))
+            assert 0 <= gap < 8, f"{group[0].text} is moved too little or too far"
+            seen["a train's number that's moved"] += 1
+
+
 def check_names(page):
     """Each name is level with its station's line, or a stroke leads from the line to it."""
     left, _, right, _ = plot_of(page)
@@ -157,6 +168,7 @@ def check(timetable, view):
         page = chart(timetable, *view)
         check_circles(page)
         check_window_labels(page)
+        check_train_numbers(page)
         check_names(page)
     except AssertionError:
         print(timetable, *view, sep="\n")
