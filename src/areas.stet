@@ -38,8 +38,17 @@ pub fn Areas.add(edit self, area: Area) {
   for cell in area.cells(F64(cell_size)) { @pixels.get_or_insert(cell, 0) |= area.pixels_in(cell) }
 }
 
+// This doesn't make a list of the cells, since in a crowd the first one usually has the answer.
 pub fn Areas.meets(self, area: Area) -> Bool {
-  area.cells(F64(cell_size)).any(cell => ((@pixels.get(cell) else 0) & area.pixels_in(cell)) != 0)
+  size = F64(cell_size)
+  for column in whole(area.left / size)..=whole(area.right / size) {
+    for row in whole(area.top / size)..=whole(area.bottom / size) {
+      taken = @pixels.get((column, row)) else continue
+      if (taken & area.pixels_in((column, row))) != 0 { return true }
+    }
+  }
+
+  false
 }
 
 fn Area.pixels_in(self, cell: Cell) -> u64 {
