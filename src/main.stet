@@ -165,6 +165,11 @@ fn holds_timetable(path: Path) -> Bool {
 }
 
 fn draw(file: cli.FileOrDash, options: ChartOptions) -> u8 {
+  // Nothing is written to a file that hasn't been looked at, and found to be no one's timetable.
+  claim before io.save_or_print(_, _) {
+    if options.out is some(out) { may_write(out) returned true }
+  }
+
   timetable = load(file)
   if options.out is some(out) {
     is_allowed = may_write(out) catch e { fail Failure.write_failed("{e}") }
