@@ -1,7 +1,8 @@
 # Notes
 
 ## Open questions about the spec
-None.
+- Should a form feed, a vertical tab, U+0085, U+2028 or U+2029 end a line too, or be refused? Each
+  counts as a space, so a comment runs on past one and could hide a train.
 
 ## Rules that must always hold
 1. A train that runs less than the headway behind another is flagged, to the whole second, and across

@@ -185,9 +185,10 @@ written. These are only tested:
   conflicts at one spot share a mark, and that a window isn't split in two.
 - That `path` prints the run that was chosen, that it's accepted with no new conflict when it's pasted
   back, and `path`'s exit code. Also reading the step, and the message that refuses one.
+- Which files `--out` may replace. It's proved only that a chart isn't saved unless that check passed.
 - Turning times and distances into pixels, and writing the SVG. That covers drawing and colouring the
-  circles, the shaded bands and where they part, the lines of the trains and the extra, their numbers
-  and the grid.
+  circles, the shaded bands and where they part, the lines of the trains and the extra, their numbers,
+  the windows' labels, the grid and the strokes that join names to it.
 
 test/model.py runs the built program on 300 random timetables, some with stations left out or with
 runs of over a day. It reads back each report, and the chart in four views, and compares them with a
