@@ -22,7 +22,8 @@ Otherwise it says that it would overwrite the file, leaves it untouched and exit
 writes to a pipe or a device, such as `/dev/stdout`.
 
 The exit code is 1 if `check` finds a conflict or `path` finds no room, 2 for a mistake in the
-timetable or the command, and 3 if the output can't be written. `path` needs a timetable with an extra.
+timetable or the command, and 3 if the output can't be written. `chart` exits with 0 even if there are
+conflicts. `path` needs a timetable with an extra.
 
 ## The timetable
 
@@ -48,14 +49,15 @@ timetable or the command, and 3 if the output can't be written. `path` needs a t
 
 - Stations come first, in order of their distance in km. `passing 1` gives each direction one track
   beside its main one.
-- A train may run either way, over any part of the line. It passes a station that has one time. It
-  also passes those that are left out, at a steady speed.
+- A train may run either way, over any part of the line, but it can't turn back. It passes a station
+  that has one time. It also passes those that are left out, at a steady speed.
 - Times run on through midnight, and every train runs every day.
 - The extra keeps its running times, and its stopping times unless it has a `wait`. It's tried at
   every second of the day, and drawn dashed at the first time that fits, from its written departure on.
 - `clearance 1m` sets how long a station's track stays taken after a train leaves. Without that line,
   it's the headway.
-- A line ends with LF, CR LF or a lone CR, in any mix.
+- A line ends with LF, CR LF or a lone CR, in any mix. A form feed, a vertical tab, U+0085, U+2028 and
+  U+2029 count as spaces, so a comment runs on past one.
 - A `#` starts a comment at the start of a line, or when it stands alone. Before a digit it's part of
   a name, as in `Yard #2`. Anywhere else it's refused.
 
@@ -114,6 +116,7 @@ If one isn't, the step is refused, and the first such station is named. `check` 
 ## What's a conflict
 
 The line has one track for each direction, so only trains that run the same way can conflict.
+Single-track and four-track sections can't be described.
 
 | Circle | Conflict |
 |-|-|
