@@ -33,6 +33,92 @@ test "check lists conflicts and windows, and exits with 1" with scenarios {
   })
 }
 
+test "check says where an overtake is, on an up line and across midnight" with scenarios {
+  trains = "train A; 23:50 Dale; 00:20 Cedar; train B; 23:57 Dale; 00:10 Cedar"
+  stdout = """
+    Train graph
+    2 trains, headway 3m, 1 conflict
+
+    1  00:02:22  Dale to Cedar, km 77.647  B overtakes A on the same track
+
+    """
+  with_tool(() => {
+    expect run_on("check -", samples.line + trains) == CommandResult { exit_code: 1, stdout }
+  })
+}
+
+test "check lists a train that's a second too close at each station" with scenarios {
+  trains = """
+    title Night line; train A; 23:40 Ash; 00:10 Dale
+    train B; 23:42:59 Ash; 00:12:59 Dale; train C; 23:45:59 Ash; 00:15:59 Dale
+    """
+  stdout = """
+    Night line
+    3 trains, headway 3m, 4 conflicts
+
+    1  23:42:59  Ash    B leaves 2m59s behind A, 1s short of the headway
+    2  23:52:59  Birch  B passes 2m59s behind A, 1s short of the headway
+    3  00:02:59  Cedar  B passes 2m59s behind A, 1s short of the headway
+    4  00:12:59  Dale   B arrives 2m59s behind A, 1s short of the headway
+
+    """
+  with_tool(() => {
+    expect run_on("check -", samples.line + trains) == CommandResult { exit_code: 1, stdout }
+  })
+}
+
+test "check lists the conflicts at a station, in both directions" with scenarios {
+  trains = """
+    train A; 06:00 Birch; 06:15 06:25 Cedar; 06:40 Dale; train B; 06:10 Birch; 06:30 Dale
+    train C; 06:16 Dale; 06:26 06:28 Cedar; 06:38 Birch
+    train D; 06:20 Dale; 06:30 06:31 Cedar; 06:41 Birch
+    """
+  stdout = """
+    Train graph
+    4 trains, headway 3m, 2 conflicts
+
+    1  06:20:00  Cedar  B overtakes A with no passing track
+    2  06:30:00  Cedar  D finds no free track until C is clear at 06:31:00
+
+    """
+  with_tool(() => {
+    expect run_on("check -", samples.line + trains) == CommandResult { exit_code: 1, stdout }
+  })
+}
+
+test "check gives each of a conflict's reasons a row" with scenarios {
+  trains = "clearance 10m; train A; 06:00 Cedar; 06:10 Dale; train B; 06:02 Cedar; 06:20 Dale"
+  stdout = """
+    Train graph
+    2 trains, headway 3m, 1 conflict
+
+    1  06:02:00  Cedar  B leaves 2m behind A, 1m short of the headway
+                        B finds no free track until A is clear at 06:10:00
+
+    """
+  with_tool(() => {
+    expect run_on("check -", samples.line + trains) == CommandResult { exit_code: 1, stdout }
+  })
+}
+
+test "check lists a window of one second, at midnight" with scenarios {
+  trains = """
+    train A; 23:57 Ash; 00:27 Dale; train B; 00:03 Ash; 00:33 Dale; extra X; 23:58 Ash; 00:28 Dale
+    """
+  stdout = """
+    Train graph
+    2 trains, headway 3m, no conflicts
+
+    Extra train X can leave Ash in 2 windows. It doesn't fit at 23:58:00, and next fits at 00:00:00.
+      00:00:00 exactly
+      00:06:00 to 23:54:00
+
+    """
+  with_tool(() => {
+    expect run_on("check -", samples.line + trains) == CommandResult { stdout }
+  })
+}
+
 test "check says if the extra always fits, only just fits or never does" with scenarios {
   extra = "extra X\n18:00 Ash\n18:30 Dale\n"
   sparse = one_train.replace("3m", "12h") + extra
@@ -59,7 +145,9 @@ test "chart shows the times that are asked for" with scenarios {
     night = run_command("chart in --from 23:00 --to 01:00 --scale 10").stdout
     expect night.contains(">00:30<") and not night.contains("<polyline")
     expect run_command("chart in --from 04:00 --to 04:00").stdout.count(">04:00<") == 4
-    expect run_command("chart in --from 04:00").stderr.contains("--from and --to go together")
+    from_alone = run_command("chart in --from 06:00")
+    expect from_alone.exit_code == 2 and from_alone.stdout == ""
+    expect from_alone.stderr.contains("--from and --to go together")
     expect run_command("chart in --from 4 --to 5:00").stderr.contains("must be a time")
     expect run_command("chart in --scale 0").exit_code == 2
   })
@@ -295,6 +383,24 @@ test "path exits with 1 if nothing fits, and with 2 if there's no extra" with sc
       exit_code: 2,
       stderr: "train-graph: in: there's no `extra` train to find a path for\n",
     }
+  })
+}
+
+test "path writes both times at a station whose name starts like a time" with scenarios {
+  timetable = """
+    headway 3m; station 0 Ash; station 10 1:2 Junction; station 25 Yard #2
+    train A; 05:59 Ash; 06:19 Yard #2
+    extra #7 Night mail # If there's room.; 06:00 Ash; 06:20 Yard #2
+    """
+  stdout = """
+    train #7 Night mail
+      06:02:00 Ash
+      06:10:00 06:10:00 1:2 Junction
+      06:22:00 Yard #2
+
+    """
+  with_tool(() => {
+    expect run_on("path -", timetable) == CommandResult { stdout }
   })
 }
 

@@ -255,3 +255,10 @@ test "any mix of line ends gives the same timetable and line numbers" (ends: [Li
   expect refusal(mixed + "tram").starts_with("{plain.lines().size + 1}: ")
   expect parse(mixed) == parse(plain)
 }
+
+test "what only looks like a line end is a space, and a comment runs on past it" {
+  space = each("\u{c}", "\u{b}", "\u{85}", "\u{2028}", "\u{2029}")
+  train = "train A\n" + stopping
+  expect parse(line + "# Withdrawn:{space}train B\n" + train.replace(" ", space))
+    == parse(line + train)
+}
