@@ -8,9 +8,10 @@ from math import dist
 
 sys.dont_write_bytecode = True
 
-from ink import distance, is_inside, numbers, overlap, plot_of, shape_of, station_lines
-from lettering import chart
-from railway import DAY, clock
+from helpers.ink import distance, is_inside, numbers, overlap, plot_of, shape_of, station_lines
+from helpers.program import chart, view_options
+from helpers.railway import DAY, clock
+from helpers.trials import shown_on_failure
 
 COLOURS = ["#e8730c", "#c2188f", "#d91e1e"]  # The most serious is last.
 RING = 12.1  # To the outside of its stroke.
@@ -160,19 +161,16 @@ def random_view(rng, start):
     length, scale = rng.choice([(1200, 60), (1800, 8), (3600, 3), (7200, 8), (DAY, 1)])
     if rng.random() < 0.2:
         left, length, scale = start - 9600, 18000, 8  # The stations are named again among the trains.
-    return ["--from", clock(left), "--to", clock(left + length), "--scale", str(scale)]
+    return view_options(left, length, scale)
 
 
 def check(timetable, view):
-    try:
+    with shown_on_failure(timetable, *view):
         page = chart(timetable, *view)
         check_circles(page)
         check_window_labels(page)
         check_train_numbers(page)
         check_names(page)
-    except AssertionError:
-        print(timetable, *view, sep="\n")
-        raise
 
 
 def main():

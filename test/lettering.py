@@ -1,27 +1,14 @@
 #!/usr/bin/env python3
 """Measures a chart's words in its own font, and checks that they have room."""
-import os
 import random
 import re
-import subprocess
+import sys
 from string import ascii_lowercase, ascii_uppercase
-from xml.etree import ElementTree
 
-# Helvetica Bold's widths from the space to the tilde, in thousandths of the font's size. Arial's are
-# the same, and ordinary type is narrower.
-BOLD = """
-    278 333 474 556 556 889 722 238 333 333 389 584 278 333 278 278 556 556 556 556 556 556 556 556
-    556 556 333 333 584 584 584 611 975 722 722 722 722 667 611 778 722 278 556 722 611 833 722 778
-    667 778 722 667 611 722 667 944 667 667 611 333 278 333 584 556 333 556 611 556 611 556 333 611
-    611 278 278 556 278 889 611 611 611 611 389 556 333 611 556 778 556 556 500 389 280 389 584"""
-WIDTHS = {chr(code): int(width) for code, width in enumerate(BOLD.split(), 32)}
-WIDTHS |= {"Ö": 778, "Æ": 1000, "é": 556, "Ж": 904, "ш": 833, "東": 1000}
+sys.dont_write_bytecode = True
 
-
-def chart(timetable, *options):
-    arguments = [os.environ["PROGRAM"], "chart", "-", *options]
-    svg = subprocess.run(arguments, input=timetable.encode(), capture_output=True, check=True).stdout
-    return ElementTree.fromstring(svg.replace(b' xmlns="', b' ignored="', 1))
+from helpers.ink import WIDTHS
+from helpers.program import chart
 
 
 def extent(page, text):

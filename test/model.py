@@ -1,10 +1,8 @@
 #!/usr/bin/env python3
 """Reads back the reports and the charts of random timetables, in random views, and compares them
 with the slow model in railway.py."""
-import os
 import random
 import re
-import subprocess
 import sys
 from collections import Counter
 from functools import lru_cache
@@ -13,9 +11,10 @@ from math import atan2, degrees, hypot
 sys.dont_write_bytecode = True
 
 import legibility
-import railway
-from picture import ROUNDING, Picture, seconds_in
-from railway import DAY, Call, Line, clock
+from helpers import program, railway
+from helpers.picture import ROUNDING, Picture, seconds_in
+from helpers.railway import DAY, Call, Line, clock
+from helpers.trials import shown_on_failure
 
 EDGE = 600  # Every departure is tried for this many seconds each side of a timetable's centre.
 
@@ -102,17 +101,11 @@ class Timetable:
         return "\n".join(rows)
 
     def run(self, command, *options):
-        arguments = [os.environ["PROGRAM"], command, "-", *options]
-        return subprocess.run(arguments, input=self.text(), text=True, capture_output=True)
+        return program.run(self.text(), command, *options)
 
     def chart(self, view):
-        options = []
-        if view:
-            start, length, scale = view
-            options = ["--from", clock(start), "--to", clock(start + length), "--scale", str(scale)]
-        result = self.run("chart", *options)
-        assert result.returncode == 0, result.stderr
-        return Picture(result.stdout, self.line, view)
+        options = program.view_options(*view) if view else []
+        return Picture(program.chart(self.text(), *options), self.line, view)
 
     def departures_to_try(self, windows):
         """Returns times of day, which include those on both sides of each edge of these windows."""
@@ -356,11 +349,8 @@ def main():
     for count, unit, is_at_midnight in batches:
         while count > 0:
             timetable = Timetable(rng, 0 if is_at_midnight else rng.randrange(DAY), unit)
-            try:
+            with shown_on_failure(timetable.text()):
                 count -= check(rng, timetable)
-            except AssertionError:
-                print(timetable.text())
-                raise
     assert min(seen.values()) >= 5, f"some cases are seldom tried: {seen}"
 
 

@@ -7,10 +7,11 @@ import sys
 sys.dont_write_bytecode = True
 
 import model
-import railway
+from helpers import railway
 import waits
 from model import seen
-from railway import DAY, Call, clock, length_text
+from helpers.railway import DAY, Call, clock, length_text
+from helpers.trials import shown_on_failure
 
 CASES = [
     "a written time that isn't round",
@@ -93,11 +94,8 @@ def main():
             timetable = InRoundTimes(rng, unit, rng.choice(steps))
             if timetable.is_too_fast():
                 continue
-            try:
+            with shown_on_failure(timetable.text()):
                 check(rng, timetable)
-            except AssertionError:
-                print(timetable.text())
-                raise
             count -= 1
     assert all(seen[case] >= 5 for case in CASES), f"some cases are seldom tried: {seen}"
 

@@ -1,18 +1,17 @@
 #!/usr/bin/env python3
 """Puts random timetables with a `wait` through model.py's checks. It also compares what `check` says
 of the waits, and what `path` prints, with the slow model in railway.py."""
-import os
 import random
-import subprocess
 import sys
 
 sys.dont_write_bytecode = True
 
 import model
-import railway
+from helpers import program, railway
 from model import Timetable, seen
-from picture import seconds_in
-from railway import DAY, Call, Line, clock, length_text
+from helpers.picture import seconds_in
+from helpers.railway import DAY, Call, Line, clock, length_text
+from helpers.trials import shown_on_failure
 
 CASES = [
     "a band that parts",
@@ -97,8 +96,7 @@ def check_printed(timetable, result, run, conflicts):
     seen["a run with two waits"] += result.stdout.count("waits") > 1
 
     pasted = timetable.text().partition("extra X")[0] + result.stdout
-    arguments = [os.environ["PROGRAM"], "check", "-"]
-    after = subprocess.run(arguments, input=pasted, text=True, capture_output=True)
+    after = program.run(pasted, "check")
     assert after.returncode == (1 if conflicts else 0), after.stderr
     assert sorted(model.read_report(after.stdout)[0]) == sorted(conflicts), "a conflict is added"
 
@@ -120,11 +118,8 @@ def main():
     for count, unit, is_at_midnight in [(60, 1, True), (4, 60, False), (10, 1200, False)]:
         while count > 0:
             timetable = WithWaits(rng, 0 if is_at_midnight else rng.randrange(DAY), unit)
-            try:
+            with shown_on_failure(timetable.text()):
                 count -= check(rng, timetable)
-            except AssertionError:
-                print(timetable.text())
-                raise
     assert all(seen[case] >= 5 for case in CASES), f"some cases are seldom tried: {seen}"
 
 

@@ -1,8 +1,7 @@
-"""Reads a chart back into times and stations, for model.py."""
+"""Reads a chart back into times and stations."""
 import re
-from xml.etree import ElementTree
 
-from railway import DAY
+from .railway import DAY
 
 ROUNDING = 0.011  # Coordinates are written to a hundredth of a pixel.
 
@@ -22,8 +21,8 @@ def points(shape):
 class Picture:
     """`view` is the first time, the length and the scale that were asked for, or None."""
 
-    def __init__(self, svg, line, view):
-        self.page = ElementTree.fromstring(svg.replace(' xmlns="', ' ignored="', 1))
+    def __init__(self, page, line, view):
+        self.page = page
         self.line = line
         self.left, width = numbers(self.page.find("clipPath/rect"), "x width")
         times = [

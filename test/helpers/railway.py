@@ -1,5 +1,5 @@
-"""A slow model of the rules, for model.py. It has no clock that goes round: a time is any number of
-seconds from one midnight, and each day's run of a train is a train of its own."""
+"""A slow model of the rules. It has no clock that goes round: a time is any number of seconds from
+one midnight, and each day's run of a train is a train of its own."""
 from collections import defaultdict, namedtuple
 from fractions import Fraction
 from functools import lru_cache
