@@ -2,41 +2,35 @@
 """Draws crowded timetables in random views, and checks that what's on each chart can be read."""
 import random
 import sys
-from collections import Counter, namedtuple
+from collections import Counter
 from itertools import combinations
 from math import dist
 
 sys.dont_write_bytecode = True
 
-from helpers.ink import distance, is_inside, numbers, overlap, plot_of, shape_of, station_lines
+from helpers.ink import distance, extent, is_inside, overlap, shape_of
 from helpers.program import chart, view_options
 from helpers.railway import DAY, clock
+from helpers.svg import circles_of, numbers, plot_of, station_lines
 from helpers.trials import shown_on_failure
 
-COLOURS = ["#e8730c", "#c2188f", "#d91e1e"]  # The most serious is last.
 RING = 12.1  # To the outside of its stroke.
 
 # A number is within NEAR pixels of its circle's centre. It's left out only if CROWD circles or more
 # that are as serious, with its own, are within 100.
 NEAR, CROWD = 75, 6
 
-Circle = namedtuple("Circle", "number rank centre label")
-
 seen = Counter()  # The kinds of case that the random timetables have reached.
 
 
-def circles_of(page):
-    """Returns them in the order in which they're drawn."""
-    for group in page.findall("g[@id='conflicts']/g"):
-        ring, text = group.find("circle"), group.find("text")
-        number = group.findtext("title").split(".")[0]
-        assert text is None or text.text == number, f"circle {number} has another's number"
-        label = None if text is None else shape_of(page, text)
-        yield Circle(number, COLOURS.index(ring.get("stroke")), numbers(ring, "cx cy"), label)
+def circle_numbers(page):
+    """Returns the shape of the element with each circle's number."""
+    texts = [circle.text for circle in circles_of(page) if circle.text is not None]
+    return {text: shape_of(page, text) for text in texts}
 
 
 def check_circles(page):
-    circles = list(circles_of(page))
+    circles, labels = list(circles_of(page)), circle_numbers(page)
     for under, over in combinations(circles, 2):
         apart = dist(under.centre, over.centre)
         if apart > 4 * NEAR:
@@ -45,10 +39,11 @@ def check_circles(page):
         if apart < 2 * RING:
             assert over.rank >= under.rank, f"a lesser ring: {pair}"
             seen["rings of two kinds that overlap"] += over.rank != under.rank
-        if under.label:
-            assert distance(over.centre, under.label) > RING, f"a ring on a number: {pair}"
-            assert not (over.label and overlap(over.label, under.label)), f"two numbers: {pair}"
-        if over.label and distance(under.centre, over.label) <= RING:
+        lower, upper = labels.get(under.text), labels.get(over.text)
+        if lower:
+            assert distance(over.centre, lower) > RING, f"a ring on a number: {pair}"
+            assert not (upper and overlap(upper, lower)), f"two numbers: {pair}"
+        if upper and distance(under.centre, upper) <= RING:
             assert over.rank > under.rank, f"a number on a ring that's as serious: {pair}"
             seen["a number on a lesser ring"] += 1
 
@@ -58,8 +53,8 @@ def check_circles(page):
         for text in page.findall("g[@id='grid']/text")
         if "time" in text.get("class") or not left < float(text.get("x")) < right
     ]
-    for number, rank, centre, label in circles:
-        if label:
+    for number, _, rank, centre, _, text in circles:
+        if label := labels.get(text):
             assert distance(centre, label) < NEAR, f"{number} is far from its circle"
             assert is_inside(label, 0, 0, *numbers(page, "width height")), f"{number} is cut off"
             near = [shape for shape in margins if distance(centre, shape) < 2 * NEAR]
@@ -91,8 +86,8 @@ def check_train_numbers(page):
     left, _, right, _ = plot_of(page)
     for group in page.findall("g[@id='labels']/g"):
         if group[0].get("x"):
-            xs = [x for x, _ in shape_of(page, group[0], group.get("transform"))]
-            gap = min(min(xs) - left, right - max(xs))
+            start, end = extent(shape_of(page, group[0], group.get("transform")))
+            gap = min(start - left, right - end)
             assert 0 <= gap < 8, f"{group[0].text} is moved too little or too far"
             seen["a train's number that's moved"] += 1
 
@@ -130,7 +125,7 @@ def check_names(page):
 
     words = [(text.text, shape_of(page, text)) for text in texts]
     labels = labels_of(page, "number") + labels_of(page, "times")
-    labels += [(circle.number, circle.label) for circle in circles_of(page) if circle.label]
+    labels += [(text.text, shape) for text, shape in circle_numbers(page).items()]
     for stroke in strokes:
         is_in_margin = not left < stroke[0][0] < right
         for text, shape in words + (labels if is_in_margin else []):

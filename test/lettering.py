@@ -1,36 +1,26 @@
 #!/usr/bin/env python3
 """Measures a chart's words in its own font, and checks that they have room."""
 import random
-import re
 import sys
 from string import ascii_lowercase, ascii_uppercase
 
 sys.dont_write_bytecode = True
 
-from helpers.ink import WIDTHS
+from helpers.ink import WIDTHS, extent, shape_of
 from helpers.program import chart
-
-
-def extent(page, text):
-    """Returns the left and right ends of the words."""
-    classes = text.get("class", "").split()
-    sizes = dict(re.findall(r"(\w+) {[^}]*font-size: (\d+)px", page.findtext("style")))
-    size = next(int(sizes[name]) for name in classes + ["text"] if name in sizes)
-    width = sum(WIDTHS[letter] for letter in "".join(text.itertext())) * size / 1000
-    left = float(text.get("x")) - (width if "end" in classes else 0)
-    return left, left + width
+from helpers.svg import numbers_in
 
 
 def check(page):
     for text in page.findall("text") + page.findall("g[@id='grid']/text"):
-        left, right = extent(page, text)
+        left, right = extent(shape_of(page, text))
         assert 0 <= left and right <= float(page.get("width")), f"cut off: {text.text}"
 
     key = [entry for entry in page.findall("g") if entry.get("transform")]
-    starts = [float(re.search(r"[\d.]+", entry.get("transform"))[0]) for entry in key]
+    starts = [numbers_in(entry.get("transform"))[0] for entry in key]
     for entry, start, limit in zip(key, starts, starts[1:] + [float(page.get("width"))]):
         text = entry.find("text")
-        assert start + extent(page, text)[1] <= limit, f"no room in the key: {text.text}"
+        assert start + extent(shape_of(page, text))[1] <= limit, f"no room in the key: {text.text}"
 
 
 def random_timetable(rng):

@@ -14,12 +14,11 @@ import legibility
 from helpers import program, railway
 from helpers.picture import ROUNDING, Picture, seconds_in
 from helpers.railway import DAY, Call, Line, clock
+from helpers.svg import NO_TRACK, OVERTAKE, TOO_CLOSE
 from helpers.trials import shown_on_failure
 
 EDGE = 600  # Every departure is tried for this many seconds each side of a timetable's centre.
 
-RED = "#d91e1e"
-COLOURS = [("overtakes", RED), ("no free track", "#c2188f"), ("headway", "#e8730c")]  # Worst first.
 WORDINGS = ["leaves", "arrives", "passes", "same second", "same track", "no passing", "no free"]
 
 seen = Counter()  # The kinds of case that the random timetables have reached.
@@ -148,7 +147,9 @@ def location_of(line, spot):
 
 
 def colour_for(reasons):
-    return next(colour for words, colour in COLOURS if any(words in reason for reason in reasons))
+    """Returns that of the most serious."""
+    worst_first = [("overtakes", OVERTAKE), ("no free track", NO_TRACK), ("headway", TOO_CLOSE)]
+    return next(colour for words, colour in worst_first if any(words in each for each in reasons))
 
 
 def check_report(timetable):
@@ -172,7 +173,8 @@ def check_report(timetable):
         truths = expected.pop(spots[0])
         overtakes = {truth for truth in truths if "on the same track" in truth}
         assert overtakes.issubset(reasons), f"not all named: {overtakes}"
-        assert colour_for(truths) != RED or colour_for(reasons) == RED, f"no overtake: {reasons}"
+        if colour_for(truths) == OVERTAKE:
+            assert colour_for(reasons) == OVERTAKE, f"no overtake: {reasons}"
         marks.append((spots[0], reasons))
         for words in WORDINGS:
             seen[words] += any(words in reason for reason in reasons)

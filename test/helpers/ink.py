@@ -3,6 +3,8 @@ import re
 from functools import lru_cache
 from math import cos, hypot, radians, sin
 
+from .svg import numbers, numbers_in
+
 # Helvetica Bold's widths from the space to the tilde, in thousandths of the font's size. Arial's are
 # the same, and ordinary type is narrower. They check the program's estimate, so aren't taken from it.
 BOLD = """
@@ -16,30 +18,31 @@ WIDTHS |= {"Ö": 778, "Æ": 1000, "é": 556, "Ж": 904, "ш": 833, "東": 1000}
 ASCENT, DESCENT, FIGURE_HEIGHT = 0.905, 0.212, 0.73  # As shares of the font's size.
 
 
-def numbers(element, names):
-    return [float(element.get(name, 0)) for name in names.split()]
-
-
 @lru_cache(None)
 def font_sizes(style):
     return dict(re.findall(r"(\w+) {[^}]*font-size: (\d+)px", style))
 
 
 def shape_of(page, text, transform=None):
-    """`transform` is that of the group that the text is in."""
+    """`transform` is that of the group that the text is in, which may leave it no x of its own."""
     classes = text.get("class", "").split()
     sizes = font_sizes(page.findtext("style"))
     size = next(int(sizes[name]) for name in classes + ["text"] if name in sizes)
     width = sum(WIDTHS[letter] for letter in "".join(text.itertext())) * size / 1000
-    x, y = numbers(text, "x y")
+    x, y = numbers({"x": 0, **text.attrib} if transform else text, "x y")
     x -= width if "end" in classes else width / 2 if {"number", "time", "times"} & {*classes} else 0
     is_on_time_axis = re.fullmatch(r"\d\d:\d\d|km", text.text)  # These have no tails or accents.
     ascent, descent = (FIGURE_HEIGHT, 0) if is_on_time_axis else (ASCENT, DESCENT)
     top, bottom = y - ascent * size, y + descent * size
-    dx, dy, angle = map(float, re.findall(r"-?[\d.]+", transform or "0 0 0"))
+    dx, dy, angle = numbers_in(transform or "0 0 0")
     across, down = cos(radians(angle)), sin(radians(angle))
     corners = [(x, top), (x + width, top), (x + width, bottom), (x, bottom)]
     return [(dx + x * across - y * down, dy + x * down + y * across) for x, y in corners]
+
+
+def extent(shape):
+    """Returns its left and right ends."""
+    return min(x for x, _ in shape), max(x for x, _ in shape)
 
 
 def sides(shape):
@@ -58,17 +61,6 @@ def overlap(first, second):
 def distance(point, upright):
     (x, y), (left, top), (right, bottom) = point, upright[0], upright[2]
     return hypot(max(left - x, 0, x - right), max(top - y, 0, y - bottom))
-
-
-def plot_of(page):
-    """Returns its left, top, right and bottom."""
-    rows = station_lines(page)
-    return numbers(rows[0], "x1 y1") + numbers(rows[-1], "x2 y2")
-
-
-def station_lines(page):
-    lines = page.findall("g[@id='grid']/line")
-    return [line for line in lines if line.get("class") in ("plain", "passing")]
 
 
 def is_inside(shape, left, top, right, bottom):

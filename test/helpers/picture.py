@@ -1,17 +1,12 @@
 """Reads a chart back into times and stations."""
-import re
-
 from .railway import DAY
+from .svg import circles_of, numbers, numbers_in, station_lines
 
 ROUNDING = 0.011  # Coordinates are written to a hundredth of a pixel.
 
 
 def seconds_in(text):
     return sum(int(part) * unit for part, unit in zip(text.split(":"), (3600, 60, 1)))
-
-
-def numbers(element, names):
-    return [float(element.get(name)) for name in names.split()]
 
 
 def points(shape):
@@ -39,11 +34,7 @@ class Picture:
             self.pixels_a_second = width / length
             self.start = time - round((x - self.left) / self.pixels_a_second)
         self.end = self.start + length
-        self.station_heights = [
-            float(row.get("y1"))
-            for row in self.in_group("grid", "line")
-            if row.get("class") in ("plain", "passing")
-        ]
+        self.station_heights = [float(row.get("y1")) for row in station_lines(page)]
 
         # The axes agree with what's written on them.
         assert abs(self.x(self.end) - self.left - width) < ROUNDING, "the plot's width"
@@ -71,9 +62,8 @@ class Picture:
     def circles(self):
         """Returns the number, the time, the height, the colour and the tooltip of each."""
         return sorted(
-            (int(tooltip.text.split(".")[0]), self.time_at(x), y, circle.get("stroke"), tooltip.text)
-            for tooltip, circle, *_ in self.in_group("conflicts", "g")
-            for x, y in [numbers(circle, "cx cy")]
+            (number, self.time_at(x), y, colour, tooltip)
+            for number, colour, _, (x, y), tooltip, _ in circles_of(self.page)
         )
 
     def bars(self):
@@ -107,7 +97,7 @@ class Picture:
     def train_numbers(self):
         """Returns each with its place on the page, and its angle."""
         return [
-            (label.findtext("text"), *map(float, re.findall(r"-?[\d.]+", label.get("transform"))))
+            (label.findtext("text"), *numbers_in(label.get("transform")))
             for label in self.in_group("labels", "g")
             if label.find("text").get("class") == "number"
         ]
