@@ -193,7 +193,7 @@ written. These are only tested:
   circles, the shaded bands and where they part, the lines of the trains and the extra, their numbers,
   the windows' labels, the grid and the strokes that join names to it.
 
-test/model.py runs the built program on 300 random timetables, some with stations left out or with
+test/read_back.py runs the built program on 300 random timetables, some with stations left out or with
 runs of over a day. It reads back each report, and the chart in four views, and compares them with a
 separate model. test/waits.py does the same for 74 with a `wait`, and pastes their paths back.
 test/rounding.py compares `path --round` with the model on 250 more. test/lettering.py checks that

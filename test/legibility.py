@@ -2,67 +2,25 @@
 """Draws crowded timetables in random views, and checks that what's on each chart can be read."""
 import random
 import sys
-from collections import Counter
-from itertools import combinations
-from math import dist
 
 sys.dont_write_bytecode = True
 
+from helpers.crowding import check_circles, circle_numbers
 from helpers.ink import distance, extent, is_inside, overlap, shape_of
 from helpers.program import chart, view_options
 from helpers.railway import DAY, clock
-from helpers.svg import circles_of, numbers, plot_of, station_lines
-from helpers.trials import shown_on_failure
+from helpers.svg import numbers, plot_of, station_lines
+from helpers.trials import check_often_seen, seen, shown_on_failure
 
-RING = 12.1  # To the outside of its stroke.
-
-# A number is within NEAR pixels of its circle's centre. It's left out only if CROWD circles or more
-# that are as serious, with its own, are within 100.
-NEAR, CROWD = 75, 6
-
-seen = Counter()  # The kinds of case that the random timetables have reached.
-
-
-def circle_numbers(page):
-    """Returns the shape of the element with each circle's number."""
-    texts = [circle.text for circle in circles_of(page) if circle.text is not None]
-    return {text: shape_of(page, text) for text in texts}
-
-
-def check_circles(page):
-    circles, labels = list(circles_of(page)), circle_numbers(page)
-    for under, over in combinations(circles, 2):
-        apart = dist(under.centre, over.centre)
-        if apart > 4 * NEAR:
-            continue
-        pair = f"{over.number} over {under.number}"
-        if apart < 2 * RING:
-            assert over.rank >= under.rank, f"a lesser ring: {pair}"
-            seen["rings of two kinds that overlap"] += over.rank != under.rank
-        lower, upper = labels.get(under.text), labels.get(over.text)
-        if lower:
-            assert distance(over.centre, lower) > RING, f"a ring on a number: {pair}"
-            assert not (upper and overlap(upper, lower)), f"two numbers: {pair}"
-        if upper and distance(under.centre, upper) <= RING:
-            assert over.rank > under.rank, f"a number on a ring that's as serious: {pair}"
-            seen["a number on a lesser ring"] += 1
-
-    left, _, right, _ = plot_of(page)
-    margins = [
-        shape_of(page, text)
-        for text in page.findall("g[@id='grid']/text")
-        if "time" in text.get("class") or not left < float(text.get("x")) < right
-    ]
-    for number, _, rank, centre, _, text in circles:
-        if label := labels.get(text):
-            assert distance(centre, label) < NEAR, f"{number} is far from its circle"
-            assert is_inside(label, 0, 0, *numbers(page, "width height")), f"{number} is cut off"
-            near = [shape for shape in margins if distance(centre, shape) < 2 * NEAR]
-            assert not any(overlap(label, shape) for shape in near), f"{number} is on the margin"
-        else:
-            crowd = sum(c.rank >= rank and dist(c.centre, centre) < 100 for c in circles)
-            assert crowd >= CROWD, f"{number} is left out, in a crowd of {crowd}"
-            seen["a number that's left out"] += 1
+CASES = [
+    "rings of two kinds that overlap",
+    "a number on a lesser ring",
+    "a number that's left out",
+    "a window's label",
+    "a train's number that's moved",
+    "a join in a margin",
+    "a join on the plot",
+]
 
 
 def labels_of(page, kind):
@@ -175,7 +133,7 @@ def main():
         timetable = random_timetable(rng, start)
         for view in [[], random_view(rng, start), random_view(rng, start)]:
             check(timetable, view)
-    assert min(seen.values()) >= 5, f"some cases are seldom tried: {seen}"
+    check_often_seen(CASES)
 
 
 if __name__ == "__main__":

@@ -6,12 +6,11 @@ import sys
 
 sys.dont_write_bytecode = True
 
-import model
 from helpers import railway
-import waits
-from model import seen
 from helpers.railway import DAY, Call, clock, length_text
-from helpers.trials import shown_on_failure
+from helpers.report_checks import check_printed, read_report
+from helpers.timetables import WithWaits
+from helpers.trials import check_often_seen, seen, shown_on_failure
 
 CASES = [
     "a written time that isn't round",
@@ -24,7 +23,7 @@ CASES = [
 ]
 
 
-class InRoundTimes(waits.WithWaits):
+class InRoundTimes(WithWaits):
     """The other trains keep their odd seconds. Some of the stations that the extra passes are left
     out, and now and then one of its times is a second late."""
 
@@ -76,14 +75,14 @@ def check(rng, timetable):
         seen["a written time that isn't round"] += 1
         return
 
-    conflicts, _ = model.read_report(timetable.run("check").stdout)
+    conflicts, _ = read_report(timetable.run("check").stdout)
     for wanted in [timetable.extra[0].leaves] + [timetable.length(-60, 30) for _ in range(3)]:
         at = [] if wanted == timetable.extra[0].leaves else ["--at", clock(wanted)]
         run, exact = timetable.first_run(wanted, step), timetable.first_run(wanted, 1)
         assert not railway.not_round(run, step)
         for option, expected in [(length_text(step), run), ("1s", exact)]:
             result = timetable.run("path", *at, "--round", option)
-            waits.check_printed(timetable, result, expected, conflicts)
+            check_printed(timetable, result, expected, conflicts)
         note_cases(timetable, run, exact)
 
 
@@ -97,7 +96,8 @@ def main():
             with shown_on_failure(timetable.text()):
                 check(rng, timetable)
             count -= 1
-    assert all(seen[case] >= 5 for case in CASES), f"some cases are seldom tried: {seen}"
+    check_often_seen(CASES)
 
 
-main()
+if __name__ == "__main__":
+    main()

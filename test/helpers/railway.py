@@ -23,6 +23,10 @@ def length_text(seconds):
     return "".join(f"{count}{unit}" for count, unit in parts if count)
 
 
+def on_each_day(time, first, last):
+    return range(first + (time - first) % DAY, last + 1, DAY)
+
+
 def spot(train, time, station, metres_on=0):
     return Spot(time % DAY, station, 1 if is_down(train) else -1, metres_on)
 
