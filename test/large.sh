@@ -2,15 +2,22 @@
 # Runs a line that's full to capacity: 50 stations, and a train each way every three minutes all day.
 set -eu
 
+# Each awk program starts with this.
+clock='
+  function clock(seconds) {
+    return sprintf("%02d:%02d:%02d", seconds / 3600 % 24, seconds / 60 % 60, seconds % 60)
+  }'
+
 timetable() {
-  awk -v headway="$1" '
-    function clock(minutes) { return sprintf("%02d:%02d", minutes / 60 % 24, minutes % 60) }
+  awk -v headway="$1" "$clock"'
     BEGIN {
       print "headway " headway
       for (at = 0; at < 50; at++) print "station " at * 25 " S" at
-      for (start = 0; start < 1440; start += 3) {
-        if (start != 720) print "train D" start "\n" clock(start) " S0\n" clock(start + 245) " S49"
-        print "train U" start "\n" clock(start) " S49\n" clock(start + 245) " S0"
+      for (minute = 0; minute < 1440; minute += 3) {
+        leaves = clock(minute * 60)
+        arrives = clock((minute + 245) * 60)
+        if (minute != 720) print "train D" minute "\n" leaves " S0\n" arrives " S49"
+        print "train U" minute "\n" leaves " S49\n" arrives " S0"
       }
       print "extra X\n06:00 S0\n10:05 S49"
     }'
@@ -33,10 +40,7 @@ grep -q '47,\?900 conflicts' tight.svg
 
 # A thousand expresses, and an extra that stops everywhere. It loses 5s to them at each station, so
 # it fits only by letting some of them by.
-awk '
-  function clock(seconds) {
-    return sprintf("%02d:%02d:%02d", seconds / 3600 % 24, seconds / 60 % 60, seconds % 60)
-  }
+awk "$clock"'
   BEGIN {
     print "headway 30s"
     for (at = 0; at < 50; at++) print "station " at * 10 " S" at " passing 1"
@@ -58,7 +62,7 @@ grep -q '1,001 trains, headway 30s, no conflicts' report
 # The same in round times, with the extra's written times moved to even seconds.
 {
   sed '/^wait/q' busy
-  awk 'function clock(t) { return sprintf("%02d:%02d:%02d", t / 3600, t / 60 % 60, t % 60) }
+  awk "$clock"'
     BEGIN { for (at = 0; at < 50; at++) print clock(at * 124), clock(at * 124 + 2), "S" at }'
 } > even
 "$PROGRAM" path even --round 2s > run
