@@ -40,7 +40,7 @@ pub fn svg(timetable: Timetable, findings: Findings, view: View) -> Text {
 
   (key, key_width) = captions.draw_key(key_entries(colours, findings))
   title_width = text_width(timetable.title, 22.0) + 2.0 * margin
-  page_width = max(frame.right() + frame.left, max(key_width, title_width)).ceil()
+  page_width = max(frame.outer_right(), max(key_width, title_width)).ceil()
   var sections: List<Section> = [
     Section { heading: "Conflicts", lines: circles.notes(circled, findings.marks.size) },
   ]

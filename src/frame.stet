@@ -10,50 +10,95 @@ pub type Scale = Int where 1 <= it <= 120
 
 pub data Point { x: F64, y: F64 }
 
+// The height of a station's line, and that of its name, which differs if it had to be moved.
+pub data Row { line_y: F64, name_y: F64 }
+
 pub data Frame {
   shown: Span,
   stations: List<Station>,
+  rows: List<Row>,  // One for each station.
   left: F64,
   top: F64,
   width: F64,
   height: F64,
+  right_margin: F64,
   gutter: F64,  // The space between the plot and the words in its margins.
 }
 
 // The least distance between the names of two stations.
 pub const row_height = 16.0
 
+// The room for a station's distance, between its name and the left gutter.
+pub const km_width = 52.0
+
 const least_width = 1200.0
 const least_default_scale = 8.0
 const header_height = 132.0
+const beyond_names = 18.0  // From the longest name to the page's left edge.
 const least_gutter = 14.0
 const widest_gutter = 74.0
 
 pub fn Frame.new(stations: [Station], shown: Span, scale: Scale?) -> Frame {
   minutes = F64(shown.length) / F64(minute)
-  longest_name = stations.map(station => text_width(station.name, 13.0)).max() else 0.0
-  narrow = Frame {
+  (top, height) = (header_height, max(620.0, 44.0 * F64(stations.size)))
+  line_ys = stations.map(station => top + height_above(height, station.metres, stations))
+  rows = rows_for(line_ys, top + height)
+  gutter = gutter_for(rows)
+  margin = least_margin(stations) + gutter - least_gutter
+  Frame {
     shown,
     stations,
-    left: (longest_name + 84.0).ceil(),
-    top: header_height,
+    rows,
+    left: margin,
+    top,
     width: if scale is some(pixels) {
       minutes * F64(pixels)
     } else {
       max(minutes * least_default_scale, least_width)
     },
-    height: max(620.0, 44.0 * F64(stations.size)),
-    gutter: least_gutter,
+    height,
+    right_margin: margin,  // The same names are written on both sides.
+    gutter,
+  }
+}
+
+// Returns how much of the plot's height is above this distance.
+fn height_above(height: F64, metres: Int, stations: [Station]) -> F64 {
+  first = stations[0].metres
+  last = stations[stations.size - 1].metres
+  height * F64(metres - first) / F64(last - first)
+}
+
+// Names that would overlap are moved down, and then back up if that takes them below `bottom`.
+fn rows_for(line_ys: [F64], bottom: F64) -> List<Row> {
+  var rows = line_ys.map(y => Row { line_y: y, name_y: y })
+  for at in 1..rows.size {
+    rows[at].name_y = max(rows[at].name_y, rows[at - 1].name_y + row_height)
   }
 
-  // The strokes that join names to their lines need room, or they'd be too steep to follow.
-  var gutter = least_gutter
-  for at, name_y in narrow.name_heights() {
-    moved = (name_y - narrow.y(stations[at].metres)).abs()
-    gutter = max(gutter, min(least_gutter + (moved / 2.0).floor(), widest_gutter))
+  var lowest = bottom
+  for at in reverse 0..rows.size {
+    rows[at].name_y = min(rows[at].name_y, lowest)
+    lowest = rows[at].name_y - row_height
   }
 
-  Frame { ..narrow, left: narrow.left + gutter - least_gutter, gutter }
+  rows
+}
+
+// This compares the heights as they're written, since a move that's too small to show in the SVG,
+// such as a float's rounding, needs no stroke.
+pub fn Row.is_moved(self) -> Bool { px(@name_y) != px(@line_y) }
+
+// The strokes that join names to their lines need room, or they'd be too steep to follow.
+fn gutter_for(rows: [Row]) -> F64 {
+  furthest = rows.map(row => (row.name_y - row.line_y).abs()).max() else 0.0
+  min(least_gutter + (furthest / 2.0).floor(), widest_gutter)
+}
+
+// Returns the width of a margin that has the least gutter.
+fn least_margin(stations: [Station]) -> F64 {
+  longest_name = stations.map(station => text_width(station.name, 13.0)).max() else 0.0
+  (longest_name + (beyond_names + km_width + least_gutter)).ceil()
 }
 
 // An SVG can't measure its own text, so this is a generous estimate.
@@ -71,6 +116,8 @@ table letter_width(letter: Char) -> F64 {
 
 pub fn Frame.right(self) -> F64 { @left + @width }
 
+pub fn Frame.outer_right(self) -> F64 { @right() + @right_margin }
+
 pub fn Frame.bottom(self) -> F64 { @top + @height }
 
 pub fn Frame.plot(self) -> Area {
@@ -81,11 +128,7 @@ pub fn Frame.pixels_for(self, seconds: Int) -> F64 { @width * F64(seconds) / F64
 
 pub fn Frame.x(self, seconds: Int) -> F64 { @left + @pixels_for(seconds) }
 
-pub fn Frame.y(self, metres: Int) -> F64 {
-  first = @stations[0].metres
-  last = @stations[@stations.size - 1].metres
-  @top + @height * F64(metres - first) / F64(last - first)
-}
+pub fn Frame.y(self, metres: Int) -> F64 { @top + height_above(@height, metres, @stations) }
 
 // Whether the clock shows `time`, this many seconds from the left edge.
 pub spec fn Frame.is_at(self, seconds: Int, time: Time) -> Bool {
@@ -134,19 +177,6 @@ pub fn Frame.path(self, train: Train, start: Int) -> List<Point> {
   }
 
   points
-}
-
-// Returns the height of each station's name. Names that would overlap are moved apart.
-pub fn Frame.name_heights(self) -> List<F64> {
-  var heights = @stations.map(station => @y(station.metres))
-  for at in 1..heights.size { heights[at] = max(heights[at], heights[at - 1] + row_height) }
-  var lowest = @bottom()
-  for at in reverse 0..heights.size {
-    heights[at] = min(heights[at], lowest)
-    lowest = heights[at] - row_height
-  }
-
-  heights
 }
 
 // Writes a coordinate, to a hundredth of a pixel.

@@ -31,7 +31,12 @@ test "only what touches the plot is shown" {
 test "the names of stations that are close together don't overlap" {
   stations = samples.with_trains("station 90.001 Elm; station 90.002 Fir").stations
   frame = Frame(stations, Span { start: 0, length: 600 }, none)
-  heights = frame.name_heights()
+  heights = frame.rows.map(row => row.name_y)
   expect heights[0] == frame.top and heights[5] == frame.bottom()
   for at in 1..heights.size { expect heights[at] - heights[at - 1] >= row_height }
+}
+
+test "a name counts as moved only if the SVG would show it" {
+  expect Row { line_y: 100.0, name_y: 100.01 }.is_moved()
+  expect not Row { line_y: 100.0, name_y: 100.001 }.is_moved()
 }

@@ -2,7 +2,7 @@
 import markup
 import ./areas { Area }
 import ./clock { hour, minute }
-import ./frame { Frame, px, row_height, text_width }
+import ./frame { Frame, Row, km_width, px, row_height, text_width }
 import ./timetable { Station, kilometres_text }
 
 // Each divides those after it, so that every time that's written has a line.
@@ -51,16 +51,15 @@ fn times(frame: Frame) -> List<Html> {
 }
 
 fn stations(frame: Frame) -> List<Html> {
-  name_heights = frame.name_heights()
   var parts: List<Html> = [
     "<text class='km end' x='{px(frame.left - frame.gutter - 12.0)}' y='{px(frame.top - 16.0)}'>km</text>\n",
   ]
-  for at, station in frame.stations { parts += station_row(frame, station, name_heights[at]) }
+  for at, station in frame.stations { parts += station_row(frame, station, frame.rows[at]) }
   parts
 }
 
-fn station_row(frame: Frame, station: Station, name_y: F64) -> List<Html> {
-  y = px(frame.y(station.metres))
+fn station_row(frame: Frame, station: Station, row: Row) -> List<Html> {
+  (y, name_y) = (px(row.line_y), row.name_y)
   baseline = px(name_y + 4.5)
   style = if station.passing_tracks > 0 { "passing" } else { "plain" }
   name_style = if station.passing_tracks > 0 { "station strong" } else { "station" }
@@ -69,7 +68,7 @@ fn station_row(frame: Frame, station: Station, name_y: F64) -> List<Html> {
   right = px(frame.right())
   var parts: List<Html> = [
     "<line class='{style}' x1='{left}' y1='{y}' x2='{right}' y2='{y}'/>\n",
-    "<text class='{name_style} end' x='{px(frame.left - frame.gutter - 52.0)}' y='{baseline}'>{station.name}</text>\n",
+    "<text class='{name_style} end' x='{px(frame.left - frame.gutter - km_width)}' y='{baseline}'>{station.name}</text>\n",
     "<text class='km end' x='{px(frame.left - frame.gutter)}' y='{baseline}'>{kilometres_text(station.metres)}</text>\n",
     "<text class='{name_style}' x='{px(frame.right() + frame.gutter)}' y='{baseline}'>{station.name}<tspan class='km'>{tracks}</tspan></text>\n",
   ]
@@ -78,16 +77,12 @@ fn station_row(frame: Frame, station: Station, name_y: F64) -> List<Html> {
     parts.push("<text class='km' x='{px(x)}' y='{px(name_y - 4.0)}'>{station.name}</text>\n")
   }
 
-  if not is_moved(frame, station, name_y) { return parts }
+  if not row.is_moved() { return parts }
   length = frame.gutter - 2.0
   parts.push(join(frame.left, y, frame.left - length, name_y))
   parts.push(join(frame.right(), y, frame.right() + length, name_y))
   for x in repeats(frame) { parts.push(join(x - frame.gutter, y, x - 2.0, name_y - 4.0)) }
   parts
-}
-
-fn is_moved(frame: Frame, station: Station, name_y: F64) -> Bool {
-  px(name_y) != px(frame.y(station.metres))
 }
 
 // Draws a stroke from a station's line to its name.
@@ -98,10 +93,9 @@ fn join(line_x: F64, line_y: Str, name_x: F64, name_y: F64) -> Html {
 // Returns the top and bottom of each bunch of such strokes.
 fn joined_heights(frame: Frame) -> List<(F64, F64)> {
   var bunches = List<(F64, F64)>()
-  for at, name_y in frame.name_heights() {
-    if not is_moved(frame, frame.stations[at], name_y) { continue }
-    y = frame.y(frame.stations[at].metres)
-    (top, bottom) = (min(y, name_y), max(y, name_y))
+  for row in frame.rows {
+    if not row.is_moved() { continue }
+    (top, bottom) = (min(row.line_y, row.name_y), max(row.line_y, row.name_y))
     if edit bunches.last() is some(bunch) and top <= bunch.1 {
       bunch.1 = bottom
     } else {
@@ -126,15 +120,10 @@ fn repeats(frame: Frame) -> List<F64> {
 // Returns what the stations take up beside the plot.
 pub fn in_margins(frame: Frame) -> List<Area> {
   var taken = List<Area>()
-  for name_y in frame.name_heights() {
-    (top, bottom) = (name_y - row_height / 2.0, name_y + row_height / 2.0)
+  for row in frame.rows {
+    (top, bottom) = (row.name_y - row_height / 2.0, row.name_y + row_height / 2.0)
     taken.push(Area { left: 0.0, top, right: frame.left - frame.gutter, bottom })
-    taken.push(Area {
-      left: frame.right() + frame.gutter,
-      top,
-      right: frame.right() + frame.left,
-      bottom,
-    })
+    taken.push(Area { left: frame.right() + frame.gutter, top, right: frame.outer_right(), bottom })
   }
 
   for (top, bottom) in joined_heights(frame) {
@@ -148,10 +137,15 @@ pub fn in_margins(frame: Frame) -> List<Area> {
 // Returns what the stations take up where they're named again.
 pub fn on_plot(frame: Frame) -> List<Area> {
   var taken = List<Area>()
-  for at, name_y in frame.name_heights() {
+  for at, row in frame.rows {
     width = text_width(frame.stations[at].name, 11.0)
     for x in repeats(frame) {
-      taken.push(Area { left: x, top: name_y - row_height, right: x + width, bottom: name_y })
+      taken.push(Area {
+        left: x,
+        top: row.name_y - row_height,
+        right: x + width,
+        bottom: row.name_y,
+      })
     }
   }
 

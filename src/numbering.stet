@@ -33,7 +33,7 @@ pub fn places(circled: [Circle], frame: Frame) -> List<Area?> {
   between_times = Area {
     left: 0.0,
     top: plot.top - row_height,
-    right: plot.right + plot.left,
+    right: frame.outer_right(),
     bottom: plot.bottom + row_height,
   }
 
