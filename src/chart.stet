@@ -9,6 +9,7 @@ import ./frame { Frame, Point, Scale, points_text, px, text_width }
 import ./grid
 import ./labels { Label, Layout }
 import ./marks { Kind }
+import ./names
 import ./numbering
 import ./report
 import ./shading { Band }
@@ -117,8 +118,8 @@ fn draw_labels(
   for run in runs { layout.avoid_line(run.points) }
   for band in bands { layout.avoid_line([band.opens, band.closes]) }
   for circle in circled { circle.reserve(edit layout) }
-  for area in number_places + grid.on_plot(frame) { layout.avoid_area(area) }
-  for area in grid.in_margins(frame) { layout.avoid_margin(area) }
+  for area in number_places + names.on_plot(frame) { layout.avoid_area(area) }
+  for area in names.in_margins(frame) { layout.avoid_margin(area) }
   for run in runs {
     label = layout.place(run.points, text_width(run.number, 11.0)) else continue
     parts.push(draw_label(label, run.number, run.colour, "number"))

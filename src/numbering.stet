@@ -2,8 +2,8 @@
 import ./areas { Area, Areas }
 import ./circles { Circle }
 import ./frame { Frame, text_width }
-import ./grid
 import ./marks { Kind }
+import ./names
 
 const height = 14.0
 const row_height = 16.0
@@ -38,8 +38,8 @@ pub fn places(circled: [Circle], frame: Frame) -> List<Area?> {
   }
 
   var forbidden = Areas(), avoided = Areas()
-  for area in grid.in_margins(frame) { forbidden.add(area) }
-  for area in grid.on_plot(frame) { avoided.add(area) }
+  for area in names.in_margins(frame) { forbidden.add(area) }
+  for area in names.on_plot(frame) { avoided.add(area) }
   for circle in circled { avoided.add(circle.ring()) }
 
   var found: List<Area?> = List.filled(circled.size, none)
