@@ -1,11 +1,11 @@
 // Lays out the words around the chart: the key above it, and the notes below.
 import markup
 import unicode/wrapping
-import ./frame { px, text_width }
+import ./fonts { Font }
+import ./frame { px }
 
 pub const margin = 24.0
 
-const font_size = 12.0  // This is set in style.html.
 const line_height = 18.0
 
 // `sample` is drawn in a box that's 22 pixels wide, with its left middle at the origin.
@@ -20,7 +20,7 @@ pub fn draw_key(entries: [KeyEntry]) -> (List<Html>, F64) {
     parts.push(
       "<g transform='translate({px(x)} 78)'>{entry.sample}<text x='28' y='4'>{entry.words}</text></g>\n"
     )
-    x += 42.0 + text_width(entry.words, font_size)
+    x += 42.0 + Font.plain.width_of(entry.words)
   }
 
   (parts, x)
@@ -35,7 +35,7 @@ pub fn draw_notes(sections: [Section], top: F64, page_width: F64) -> (List<Html>
     parts.push("<text class='strong' x='{px(margin)}' y='{px(y)}'>{section.heading}</text>\n")
     for line in section.lines {
       rows =
-        wrapping.at_spaces(line, page_width - 3.0 * margin, words => text_width(words, font_size))
+        wrapping.at_spaces(line, page_width - 3.0 * margin, words => Font.plain.width_of(words))
       for at, row in rows {
         y += line_height
         x = if at == 0 { margin } else { margin + 14.0 }

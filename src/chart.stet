@@ -5,7 +5,8 @@ import ./captions { KeyEntry, Section, margin }
 import ./circles { Circle }
 import ./clock
 import ./findings { Findings, Room }
-import ./frame { Frame, Point, Scale, points_text, px, text_width }
+import ./fonts { Font }
+import ./frame { Frame, Point, Scale, points_text, px }
 import ./grid
 import ./labels { Label, Layout }
 import ./marks { Kind }
@@ -27,6 +28,10 @@ const palette: List<Text> = [
   "#1f5fb4", "#2f3845", "#8046c0", "#96701a", "#0f8fae", "#7c8799", "#6b4635",
 ]
 
+// A train's number is drawn in the plain font, but measured in the small one. The estimate is
+// generous enough that digits still fit, and a wider one would move numbers to other places.
+const train_number_font = Font.small
+
 // One day's run of a train.
 data Run { number: Text, colour: Text, points: List<Point> }
 
@@ -40,7 +45,7 @@ pub fn svg(timetable: Timetable, findings: Findings, view: View) -> Text {
   extra_runs = findings.room?.next_fit.map(extra => runs_of(extra, shading.colour, frame)) else []
 
   (key, key_width) = captions.draw_key(key_entries(colours, findings))
-  title_width = text_width(timetable.title, 22.0) + 2.0 * margin
+  title_width = Font.title.width_of(timetable.title) + 2.0 * margin
   page_width = max(frame.outer_right(), max(key_width, title_width)).ceil()
   var sections: List<Section> = [
     Section { heading: "Conflicts", lines: circles.notes(circled, findings.marks.size) },
@@ -121,14 +126,14 @@ fn draw_labels(
   for area in number_places + names.on_plot(frame) { layout.avoid_area(area) }
   for area in names.in_margins(frame) { layout.avoid_margin(area) }
   for run in runs {
-    label = layout.place(run.points, text_width(run.number, 11.0)) else continue
+    label = layout.place(run.points, train_number_font.width_of(run.number)) else continue
     parts.push(draw_label(label, run.number, run.colour, "number"))
   }
 
   for band in bands {
     middle = band.middle else continue
     words = report.departures_text(band.window.departures)
-    label = layout.place(middle, text_width(words, 11.0), inside: frame.plot()) else continue
+    label = layout.place(middle, Font.small.width_of(words), inside: frame.plot()) else continue
     parts.push(draw_label(label, words, band.label_colour(), band.class("times")))
   }
 

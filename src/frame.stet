@@ -2,6 +2,7 @@
 // left edge, so it doesn't go round at midnight, and may be off either side.
 import ./areas { Area }
 import ./clock { Time, day, minute }
+import ./fonts { Font }
 import ./spans { Span }
 import ./timetable { Station, Train }
 
@@ -97,21 +98,8 @@ fn gutter_for(rows: [Row]) -> F64 {
 
 // Returns the width of a margin that has the least gutter.
 fn least_margin(stations: [Station]) -> F64 {
-  longest_name = stations.map(station => text_width(station.name, 13.0)).max() else 0.0
+  longest_name = stations.map(station => Font.station.width_of(station.name)).max() else 0.0
   (longest_name + (beyond_names + km_width + least_gutter)).ceil()
-}
-
-// An SVG can't measure its own text, so this is a generous estimate.
-pub fn text_width(text: Str, font_size: F64) -> F64 {
-  text.char_list().sum(letter => letter_width(letter)) * font_size
-}
-
-// The most that a letter takes in bold type, as a share of the font's size.
-table letter_width(letter: Char) -> F64 {
-  'M' or 'W' or 'm' or 'w' or '%' or '@' => 1.0
-  'A'..='Z' or '&'                       => 0.78
-  ' '..='~'                              => 0.62
-  else                                   => 1.0
 }
 
 pub fn Frame.right(self) -> F64 { @left + @width }

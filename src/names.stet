@@ -3,7 +3,8 @@
 // columns.
 import markup
 import ./areas { Area }
-import ./frame { Frame, Row, km_width, px, row_height, text_width }
+import ./fonts { Font }
+import ./frame { Frame, Row, km_width, px, row_height }
 import ./timetable { Station, kilometres_text }
 
 // `rise` is how far above its row a name's stroke ends. On the plot that's the foot of the words,
@@ -95,7 +96,7 @@ fn Column.words_area(self, station: Station, row: Row, frame: Frame) -> Area {
     :on_plot => Area {
       left: @words_x,
       top: row.name_y - row_height,
-      right: @words_x + text_width(station.name, 11.0),
+      right: @words_x + Font.small.width_of(station.name),
       bottom: row.name_y,
     }
   }

@@ -1,7 +1,8 @@
 // Finds a place beside each circle where its number can be read.
 import ./areas { Area, Areas }
 import ./circles { Circle }
-import ./frame { Frame, text_width }
+import ./fonts { Font }
+import ./frame { Frame }
 import ./marks { Kind }
 import ./names
 
@@ -66,7 +67,7 @@ pub fn places(circled: [Circle], frame: Frame) -> List<Area?> {
 }
 
 fn places_around(circle: Circle) -> List<Area> {
-  width = text_width("{circle.number}", 12.0) + 2.0 * padding
+  width = Font.plain.width_of("{circle.number}") + 2.0 * padding
   columns_and_rows.map(((column, row)) => {
     x = circle.centre.x + offset(column, first_column, width + 1.0)
     y = circle.centre.y + offset(row, 0.0, row_height)
