@@ -13,51 +13,75 @@ pub fn Area.holds(self, other: Area) -> Bool {
 // The page is divided into square cells, to keep track of what's where.
 pub type Cell = (Int, Int)
 
-pub fn Area.cells(self, size: F64) -> List<Cell> {
-  var cells = List<Cell>()
-  for column in whole(@left / size)..=whole(@right / size) {
-    for row in whole(@top / size)..=whole(@bottom / size) { cells.push((column, row)) }
-  }
-
-  cells
-}
-
 pub fn whole(value: F64) -> Int {
   value.floor().to_int() else panic("the page has a finite size")
 }
 
-// The pixels that some areas touch. Each cell has a bit for each of its 64, so a crowd of areas is
-// no slower to search than one.
-pub type Areas { pixels: Map<Cell, u64> }
+// The cells that some areas touch. They're kept in square blocks, with a bit for each of a block's
+// 64 cells, so a crowd of areas is no slower to search than one.
+pub type Areas { cell_size: F64, blocks: Map<(Int, Int), u64> }
 
-const cell_size = 8
+const block_size = 8
 
-pub fn Areas.new() -> Areas { Areas { pixels: Map() } }
+// The first and last cells of a rectangle, in each direction.
+data Cells { left: Int, top: Int, right: Int, bottom: Int }
 
-pub fn Areas.add(edit self, area: Area) {
-  for cell in area.cells(F64(cell_size)) { @pixels.get_or_insert(cell, 0) |= area.pixels_in(cell) }
+// `cell_size` is in pixels. Two areas that touch the same cell count as meeting.
+pub fn Areas.new(cell_size: F64) -> Areas { Areas { cell_size, blocks: Map() } }
+
+pub fn Areas.cell_at(self, x: F64, y: F64) -> Cell {
+  (whole(x / @cell_size), whole(y / @cell_size))
 }
 
-// This doesn't make a list of the cells, since in a crowd the first one usually has the answer.
+pub fn Areas.add(edit self, area: Area) {
+  cells = @cells_under(area)
+  for column in block_of(cells.left)..=block_of(cells.right) {
+    for row in block_of(cells.top)..=block_of(cells.bottom) {
+      @blocks.get_or_insert((column, row), 0) |= cells.bits_in(column, row)
+    }
+  }
+}
+
 pub fn Areas.meets(self, area: Area) -> Bool {
-  size = F64(cell_size)
-  for column in whole(area.left / size)..=whole(area.right / size) {
-    for row in whole(area.top / size)..=whole(area.bottom / size) {
-      taken = @pixels.get((column, row)) else continue
-      if (taken & area.pixels_in((column, row))) != 0 { return true }
+  cells = @cells_under(area)
+  for column in block_of(cells.left)..=block_of(cells.right) {
+    for row in block_of(cells.top)..=block_of(cells.bottom) {
+      taken = @blocks.get((column, row)) else continue
+      if (taken & cells.bits_in(column, row)) != 0 { return true }
     }
   }
 
   false
 }
 
-fn Area.pixels_in(self, cell: Cell) -> u64 {
-  (x, y) = (cell.0 * cell_size, cell.1 * cell_size)
-  var row: u64 = 0, pixels: u64 = 0
-  for at in max(whole(@left) - x, 0)..min(whole(@right) - x + 1, cell_size) { row |= u64(1) << at }
-  for at in max(whole(@top) - y, 0)..min(whole(@bottom) - y + 1, cell_size) {
-    pixels |= row << (at * cell_size)
+pub fn Areas.add_cell(edit self, cell: Cell) {
+  @blocks.get_or_insert((block_of(cell.0), block_of(cell.1)), 0) |= bit_of(cell)
+}
+
+pub fn Areas.has_cell(self, cell: Cell) -> Bool {
+  @blocks.get((block_of(cell.0), block_of(cell.1))) is some(taken) and (taken & bit_of(cell)) != 0
+}
+
+fn Areas.cells_under(self, area: Area) -> Cells {
+  (left, top) = @cell_at(area.left, area.top)
+  (right, bottom) = @cell_at(area.right, area.bottom)
+  Cells { left, top, right, bottom }
+}
+
+fn block_of(cell_number: Int) -> Int { cell_number.floor_div(block_size) }
+
+fn bit_of(cell: Cell) -> u64 {
+  u64(1) << (cell.1.floor_mod(block_size) * block_size + cell.0.floor_mod(block_size))
+}
+
+// Returns the bits of those of the cells that are in this block.
+fn Cells.bits_in(self, column: Int, row: Int) -> u64 {
+  (x, y) = (column * block_size, row * block_size)
+  var across: u64 = 0, bits: u64 = 0
+  for at in max(@left - x, 0)..min(@right - x + 1, block_size) { across |= u64(1) << at }
+  for at in max(@top - y, 0)..min(@bottom - y + 1, block_size) {
+    bits |= across << (at * block_size)
   }
 
-  pixels
+  bits
 }

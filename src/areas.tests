@@ -16,10 +16,25 @@ test "what overlaps an area meets it, and what's a pixel away doesn't" (
   added: [Drawn; 2],
   tried: Drawn,
 ) {
-  var taken = Areas()
+  var taken = Areas(1.0)
   for one in added { taken.add(one.area()) }
   if added.any(one => one.area().meets(tried.area())) { expect taken.meets(tried.area()) }
   if not added.any(one => one.area(1.0).meets(tried.area())) {
     expect not taken.meets(tried.area())
   }
+}
+
+test "an area takes just the cells that it touches, whatever their size" (
+  added: Drawn,
+  x: Quarter,
+  y: Quarter,
+) {
+  var taken = Areas(each(1.0, 6.0))
+  area = added.area()
+  taken.add(area)
+  (first, last) = (taken.cell_at(area.left, area.top), taken.cell_at(area.right, area.bottom))
+  cell = taken.cell_at(F64(x) / 4.0, F64(y) / 4.0)
+  expect taken.has_cell(cell) == (first.0 <= cell.0 <= last.0 and first.1 <= cell.1 <= last.1)
+  taken.add_cell(cell)
+  expect taken.has_cell(cell)
 }

@@ -122,7 +122,7 @@ fn draw_labels(
   var layout = Layout(frame.left, frame.right()), parts = List<Html>()
   for run in runs { layout.avoid_line(run.points) }
   for band in bands { layout.avoid_line([band.opens, band.closes]) }
-  for circle in circled { circle.reserve(edit layout) }
+  for circle in circled { layout.avoid_area(circle.square(circles.label_reach)) }
   for area in number_places + names.on_plot(frame) { layout.avoid_area(area) }
   for area in names.in_margins(frame) { layout.avoid_margin(area) }
   for run in runs {

@@ -3,15 +3,16 @@ import markup
 import ./areas { Area }
 import ./clock
 import ./frame { Frame, Point, px }
-import ./labels { Layout }
 import ./marks { Kind, Mark }
 
 pub data Circle { number: Int, mark: Mark, centre: Point }
 
 const radius = 11.0
 
-// To the outside of the ring's stroke, whose width is set in style.html.
-const reach = radius + 1.1
+// How far from its centre a circle keeps other things. A number is placed to the pixel, and only
+// has to clear the ring's stroke, whose width is set in style.html. A label gives it a wider berth.
+pub const ring_reach = radius + 1.1
+pub const label_reach = radius + 8.0
 
 // Beyond this many, the list would dwarf the chart. Each circle still has its words as a tooltip.
 const most_listed = 40
@@ -70,9 +71,7 @@ pub fn in_frame(marks: [Mark], frame: Frame) -> List<Circle> {
   circles
 }
 
-pub fn Circle.reserve(self, edit layout: Layout) { layout.avoid_square(@centre, radius + 8.0) }
-
-pub fn Circle.ring(self) -> Area {
+pub fn Circle.square(self, reach: F64) -> Area {
   Point { x, y } = @centre
   Area { left: x - reach, top: y - reach, right: x + reach, bottom: y + reach }
 }

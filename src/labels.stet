@@ -1,5 +1,5 @@
 // Finds a clear place for each label along the slope of its line.
-import ./areas { Area, Cell, whole }
+import ./areas { Area, Areas, Cell, whole }
 import ./frame { Point }
 
 // The middle of the line that the text sits on, which is turned `degrees` clockwise. The text is
@@ -9,14 +9,19 @@ pub data Label { at: Point, degrees: F64, nudge: F64 = 0.0 }
 // A straight piece of a line, from left to right.
 data Segment { from: Point, to: Point }
 
+// Every train keeps its number, so nothing here is forbidden, and each place has a cost. `lines`
+// counts the lines through each cell, and `covered` has the cells that hold other ink.
 pub type Layout {
   left: F64,
   right: F64,
   margins: List<Area> = [],
   lines: Map<Cell, Int> = Map(),
-  covered: Set<Cell> = Set(),
+  covered: Areas = Areas(cell_size),
 }
 
+// A slanted label is tried at points along it, so the cells are coarse enough that a line can't
+// slip between them. The costs below are for cells of this size. A circle's number is upright, and
+// either fits or doesn't, so numbering.stet works to the pixel.
 const cell_size = 6.0
 
 // How far a label's ink goes beyond the ends of its letters, and above its line.
@@ -38,17 +43,12 @@ pub fn Layout.avoid_line(edit self, points: [Point]) {
   for segment in @visible_segments(points) {
     steps = whole(segment.length() / cell_size) + 1
     for step in 0..steps {
-      @lines.increment(cell_of(segment.point_at(F64(step) / F64(steps))))
+      @lines.increment(@cell_of(segment.point_at(F64(step) / F64(steps))))
     }
   }
 }
 
-pub fn Layout.avoid_square(edit self, centre: Point, reach: F64) {
-  Point { x, y } = centre
-  @avoid_area(Area { left: x - reach, top: y - reach, right: x + reach, bottom: y + reach })
-}
-
-pub fn Layout.avoid_area(edit self, area: Area) { @covered.extend(area.cells(cell_size)) }
+pub fn Layout.avoid_area(edit self, area: Area) { @covered.add(area) }
 
 // A label that would lie on this area beside the plot is nudged in, if the plot is wide enough.
 pub fn Layout.avoid_margin(edit self, area: Area) {
@@ -74,7 +74,10 @@ pub fn Layout.place(edit self, points: [Point], width: F64, inside: Area? = none
 
   (_, clearest) = try choices.min_by(choice => choice.0)
   best = Label { ..clearest, nudge: @nudge_for(clearest.area(width)) }
-  for height in [2.0, 6.0, 10.0, 14.0] { @covered.extend(cells_along(best, width + 8.0, height)) }
+  for height in [2.0, 6.0, 10.0, 14.0] {
+    for cell in @cells_along(best, width + 8.0, height) { @covered.add_cell(cell) }
+  }
+
   best
 }
 
@@ -85,24 +88,26 @@ fn Layout.nudge_for(self, area: Area) -> F64 {
 }
 
 fn Layout.crowding(self, label: Label, width: F64) -> Int {
-  cells_along(label, width, 9.0).sum(cell => {
-    (@lines.get(cell) else 0) + (if @covered.has(cell) { cost_of_covering } else { 0 })
+  @cells_along(label, width, 9.0).sum(cell => {
+    (@lines.get(cell) else 0) + (if @covered.has_cell(cell) { cost_of_covering } else { 0 })
   })
 }
 
 // Returns the cells under a label, at this height above its line.
-fn cells_along(label: Label, width: F64, height: F64) -> List<Cell> {
+fn Layout.cells_along(self, label: Label, width: F64, height: F64) -> List<Cell> {
   across = label.degrees.to_radians().cos()
   down = label.degrees.to_radians().sin()
   steps = whole(width / 4.0) + 1
   List.filled_by(steps + 1, step => {
     along = width * (F64(step) / F64(steps) - 0.5)
-    cell_of(Point {
+    @cell_of(Point {
       x: label.at.x + label.nudge + along * across + height * down,
       y: label.at.y + along * down - height * across,
     })
   })
 }
+
+fn Layout.cell_of(self, point: Point) -> Cell { @covered.cell_at(point.x, point.y) }
 
 // Returns the least area that holds text of this width, with its outline.
 fn Label.area(self, width: F64) -> Area {
@@ -142,5 +147,3 @@ fn Segment.at_x(self, x: F64) -> Point { @point_at((x - @from.x) / (@to.x - @fro
 fn Segment.length(self) -> F64 { (@to.x - @from.x).hypot(@to.y - @from.y) }
 
 fn Segment.degrees(self) -> F64 { (@to.y - @from.y).atan2(@to.x - @from.x).to_degrees() }
-
-fn cell_of(point: Point) -> Cell { (whole(point.x / cell_size), whole(point.y / cell_size)) }

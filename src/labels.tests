@@ -13,7 +13,7 @@ test "a label moves away from another label, a circle or a line that crosses it"
   var layout = Layout(0.0, 1000.0)
   match each(0..3) {
     0 => _ = layout.place(falling, 30.0)
-    1 => layout.avoid_square(point(100.0, 100.0), 12.0)
+    1 => layout.avoid_area(Area { left: 88.0, top: 88.0, right: 112.0, bottom: 112.0 })
     else => layout.avoid_line([point(0.0, 200.0), point(200.0, 0.0)])
   }
 

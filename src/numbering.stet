@@ -1,6 +1,6 @@
 // Finds a place beside each circle where its number can be read.
 import ./areas { Area, Areas }
-import ./circles { Circle }
+import ./circles { Circle, ring_reach }
 import ./fonts { Font }
 import ./frame { Frame }
 import ./marks { Kind }
@@ -38,15 +38,15 @@ pub fn places(circled: [Circle], frame: Frame) -> List<Area?> {
     bottom: plot.bottom + row_height,
   }
 
-  var forbidden = Areas(), avoided = Areas()
+  var forbidden = Areas(1.0), avoided = Areas(1.0)
   for area in names.in_margins(frame) { forbidden.add(area) }
   for area in names.on_plot(frame) { avoided.add(area) }
-  for circle in circled { avoided.add(circle.ring()) }
+  for circle in circled { avoided.add(circle.square(ring_reach)) }
 
   var found: List<Area?> = List.filled(circled.size, none)
   for kind in reverse Kind.all {
     for circle in circled {
-      if circle.mark.kind == kind { forbidden.add(circle.ring()) }
+      if circle.mark.kind == kind { forbidden.add(circle.square(ring_reach)) }
     }
 
     for at, circle in circled {
