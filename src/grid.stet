@@ -1,11 +1,27 @@
 // Draws the paper that the trains go on: times across the page, and stations down it.
 import markup
+import ./areas { Area }
 import ./clock { hour, minute }
 import ./frame { Frame, px }
 import ./names
 
 // Each divides those after it, so that every time that's written has a line.
 const steps = [minute, 5 * minute, 10 * minute, 30 * minute, hour, 2 * hour]
+
+// The times are written this far above and below the plot. Below it, their baseline is lower by the
+// height of a figure.
+const times_gap = 16.0
+const figure_height = 9.0
+
+// Returns the plot and its margins, up to the times that are written above and below.
+pub fn between_times(frame: Frame) -> Area {
+  Area {
+    left: 0.0,
+    top: frame.top - times_gap,
+    right: frame.outer_right(),
+    bottom: frame.bottom() + times_gap,
+  }
+}
 
 pub fn draw(frame: Frame) -> Html { "<g id='grid'>\n{times(frame)}{stations(frame)}</g>\n" }
 
@@ -37,7 +53,7 @@ fn times(frame: Frame) -> List<Html> {
     )
     if time % text_step != 0 { continue }
     style = if time % hour == 0 { "time strong" } else { "time" }
-    for y in [frame.top - 16.0, frame.bottom() + 25.0] {
+    for y in [frame.top - times_gap, frame.bottom() + times_gap + figure_height] {
       parts.push("<text class='{style}' x='{x}' y='{px(y)}'>{clock.minute_text(time)}</text>\n")
     }
   }
@@ -47,7 +63,7 @@ fn times(frame: Frame) -> List<Html> {
 
 fn stations(frame: Frame) -> List<Html> {
   var parts: List<Html> = [
-    "<text class='km end' x='{px(frame.left - frame.gutter - 12.0)}' y='{px(frame.top - 16.0)}'>km</text>\n",
+    "<text class='km end' x='{px(frame.left - frame.gutter - 12.0)}' y='{px(frame.top - times_gap)}'>km</text>\n",
   ]
   for at, station in frame.stations {
     row = frame.rows[at]

@@ -3,12 +3,18 @@ import ./areas { Area, Areas }
 import ./circles { Circle, ring_reach }
 import ./fonts { Font }
 import ./frame { Frame }
+import ./grid
 import ./marks { Kind }
 import ./names
 
 const height = 14.0
-const row_height = 16.0
-const first_column = 12.78  // From the centre, which just clears the ring.
+const between_rows = 2.0
+const between_columns = 1.0
+
+// How far from the centre the first column starts. With half of `between_columns`, this leaves over
+// a pixel between the ring and a number, so the two never share one and count as meeting. The odd
+// hundredths put the middle of a single digit 8 pixels beyond the radius.
+const first_column = ring_reach + 0.68
 
 // This much is kept clear at each side of a number, so that two can't be read as one.
 const padding = 2.0
@@ -27,50 +33,67 @@ fn nearby_columns_and_rows() -> List<(Int, Int)> {
   nearby.sorted_by(((column, row)) => column.abs() + row.abs())
 }
 
+// A number has to be inside `bounds` and off what's `forbidden`. If it can, it's also between the
+// plot's sides and off what's `avoided`.
+type Space { bounds: Area, plot: Area, forbidden: Areas, avoided: Areas }
+
 // Returns the place of each circle's number, or none if there's no room. The most serious choose
 // first, and take a place on a lesser ring if they have to, so no lesser conflict costs them one.
 pub fn places(circled: [Circle], frame: Frame) -> List<Area?> {
-  plot = frame.plot()
-  between_times = Area {
-    left: 0.0,
-    top: plot.top - row_height,
-    right: frame.outer_right(),
-    bottom: plot.bottom + row_height,
-  }
-
-  var forbidden = Areas(1.0), avoided = Areas(1.0)
-  for area in names.in_margins(frame) { forbidden.add(area) }
-  for area in names.on_plot(frame) { avoided.add(area) }
-  for circle in circled { avoided.add(circle.square(ring_reach)) }
-
-  var found: List<Area?> = List.filled(circled.size, none)
+  var space = Space(circled, frame), found: List<Area?> = List.filled(circled.size, none)
   for kind in reverse Kind.all {
-    for circle in circled {
-      if circle.mark.kind == kind { forbidden.add(circle.square(ring_reach)) }
-    }
-
+    space.forbid_rings(circled, kind)
     for at, circle in circled {
-      if circle.mark.kind != kind { continue }
-      for place in places_around(circle) {
-        if not between_times.holds(place) or forbidden.meets(place) { continue }
-        is_clear =
-          plot.left <= place.left and place.right <= plot.right and not avoided.meets(place)
-        if is_clear or found[at] is none { found[at] = place }
-        if is_clear { break }
-      }
-
-      if found[at] is some(place) { forbidden.add(place) }
+      if circle.mark.kind == kind { found[at] = space.take_place(circle) }
     }
   }
 
   found
 }
 
+fn Space.new(circled: [Circle], frame: Frame) -> Space {
+  var forbidden = Areas(cell_size: 1.0), avoided = Areas(cell_size: 1.0)
+  for area in names.in_margins(frame) { forbidden.add(area) }
+  for area in names.on_plot(frame) { avoided.add(area) }
+  for circle in circled { avoided.add(circle.square(ring_reach)) }
+  Space { bounds: grid.between_times(frame), plot: frame.plot(), forbidden, avoided }
+}
+
+fn Space.forbid_rings(edit self, circled: [Circle], kind: Kind) {
+  for circle in circled {
+    if circle.mark.kind == kind { @forbidden.add(circle.square(ring_reach)) }
+  }
+}
+
+fn Space.take_place(edit self, circle: Circle) -> Area? {
+  place = try @best_of(places_around(circle))
+  @forbidden.add(place)
+  place
+}
+
+// Returns the first place that's clear, or else the first that's allowed.
+fn Space.best_of(self, choices: [Area]) -> Area? {
+  var first_allowed: Area? = none
+  for place in choices {
+    if not @allows(place) { continue }
+    if @is_clear(place) { return place }
+    if first_allowed is none { first_allowed = place }
+  }
+
+  first_allowed
+}
+
+fn Space.allows(self, place: Area) -> Bool { @bounds.holds(place) and not @forbidden.meets(place) }
+
+fn Space.is_clear(self, place: Area) -> Bool {
+  @plot.left <= place.left and place.right <= @plot.right and not @avoided.meets(place)
+}
+
 fn places_around(circle: Circle) -> List<Area> {
   width = Font.plain.width_of("{circle.number}") + 2.0 * padding
   columns_and_rows.map(((column, row)) => {
-    x = circle.centre.x + offset(column, first_column, width + 1.0)
-    y = circle.centre.y + offset(row, 0.0, row_height)
+    x = circle.centre.x + offset(column, first_column, width + between_columns)
+    y = circle.centre.y + offset(row, 0.0, height + between_rows)
     Area {
       left: x - width / 2.0,
       top: y - height / 2.0,
