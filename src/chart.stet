@@ -8,7 +8,7 @@ import ./findings { Findings, Room }
 import ./fonts { Font }
 import ./frame { Frame, Point, Scale, points_text, px }
 import ./grid
-import ./labels { Label, Layout }
+import ./labels { Layout }
 import ./marks { Kind }
 import ./names
 import ./numbering
@@ -127,29 +127,17 @@ fn draw_labels(
   for area in names.in_margins(frame) { layout.avoid_margin(area) }
   for run in runs {
     label = layout.place(run.points, train_number_font.width_of(run.number)) else continue
-    parts.push(draw_label(label, run.number, run.colour, "number"))
+    parts.push(label.draw(run.number, run.colour, "number"))
   }
 
   for band in bands {
     middle = band.middle else continue
     words = report.departures_text(band.window.departures)
     label = layout.place(middle, Font.small.width_of(words), inside: frame.plot()) else continue
-    parts.push(draw_label(label, words, band.label_colour(), band.class("times")))
+    parts.push(label.draw(words, band.label_colour(), band.class("times")))
   }
 
   parts
-}
-
-fn draw_label(label: Label, words: Str, colour: Str, class: Str) -> Html {
-  transform = "translate({px(label.at.x)} {px(label.at.y)}) rotate({px(label.degrees)})"
-  if label.nudge == 0.0 {
-    return "<g transform='{transform}'><text class='{class}' fill='{colour}' y='-4'>{words}</text></g>\n"
-  }
-
-  // The nudge is across the page, and the text's own axes are turned.
-  x = label.nudge * label.degrees.to_radians().cos()
-  y = -4.0 - label.nudge * label.degrees.to_radians().sin()
-  "<g transform='{transform}'><text class='{class}' fill='{colour}' x='{px(x)}' y='{px(y)}'>{words}</text></g>\n"
 }
 
 fn room_notes(timetable: Timetable, room: Room) -> Section {

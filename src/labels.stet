@@ -1,6 +1,7 @@
 // Finds a clear place for each label along the slope of its line.
+import markup
 import ./areas { Area, Areas, Cell, whole }
-import ./frame { Point }
+import ./frame { Point, px }
 
 // The middle of the line that the text sits on, which is turned `degrees` clockwise. The text is
 // moved `nudge` to the right of there, to keep it off a margin.
@@ -27,6 +28,9 @@ const cell_size = 6.0
 // How far a label's ink goes beyond the ends of its letters, and above its line.
 const outline = 1.5
 const tallest = 16.0
+
+// From its line up to its letters' baseline.
+const rise = 4.0
 
 // Where a label may go on a segment, with the best first.
 const shares = [0.5, 0.3, 0.7]
@@ -108,6 +112,15 @@ fn Layout.cells_along(self, label: Label, width: F64, height: F64) -> List<Cell>
 }
 
 fn Layout.cell_of(self, point: Point) -> Cell { @covered.cell_at(point.x, point.y) }
+
+pub fn Label.draw(self, words: Str, colour: Str, class: Str) -> Html {
+  transform = "translate({px(@at.x)} {px(@at.y)}) rotate({px(@degrees)})"
+
+  // The nudge is across the page, and the text's own axes are turned. With no nudge, x is left out.
+  x: Text? = if @nudge == 0.0 { none } else { px(@nudge * @degrees.to_radians().cos()) }
+  y = px(-rise - @nudge * @degrees.to_radians().sin())
+  "<g transform='{transform}'><text class='{class}' fill='{colour}' x='{x}' y='{y}'>{words}</text></g>\n"
+}
 
 // Returns the least area that holds text of this width, with its outline.
 fn Label.area(self, width: F64) -> Area {

@@ -50,3 +50,11 @@ test "a label is nudged off the words in a margin, just far enough to be on the 
   expect label.at.x + label.nudge == middle
   expect layout.place([point(from, 200.0), point(to, 200.0)], 57.0)?.nudge == 0.0
 }
+
+test "a nudge moves a label's words across the page, and not its line" {
+  upright = Label { at: point(10.0, 20.0), degrees: 90.0 }
+  start = "<g transform='translate(10 20) rotate(90)'><text class='number' fill='red'"
+  expect upright.draw("A", "red", "number").text() == start + " y='-4'>A</text></g>\n"
+  expect Label { ..upright, nudge: 5.0 }.draw("A", "red", "number").text()
+    == start + " x='0' y='-9'>A</text></g>\n"
+}
