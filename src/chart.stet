@@ -1,19 +1,16 @@
-// Draws a timetable and its findings as an SVG picture.
+// Draws a timetable and its findings as an SVG page: the title and the key, the plot, and the
+// notes.
 import markup
-import ./areas { Area }
 import ./captions { KeyEntry, Section, margin }
 import ./circles { Circle }
 import ./clock
 import ./findings { Findings, Room }
 import ./fonts { Font }
-import ./frame { Frame, Point, Scale, points_text, px }
-import ./grid
-import ./labels { Layout }
+import ./frame { Frame, Scale, px }
 import ./marks { Kind }
-import ./names
-import ./numbering
+import ./plot { Plot }
 import ./report
-import ./shading { Band }
+import ./shading
 import ./spans { Span }
 import ./timetable { Timetable, Train }
 
@@ -28,55 +25,34 @@ const palette: List<Text> = [
   "#1f5fb4", "#2f3845", "#8046c0", "#96701a", "#0f8fae", "#7c8799", "#6b4635",
 ]
 
-// A train's number is drawn in the plain font, but measured in the small one. The estimate is
-// generous enough that digits still fit, and a wider one would move numbers to other places.
-const train_number_font = Font.small
-
-// One day's run of a train.
-data Run { number: Text, colour: Text, points: List<Point> }
-
 pub fn svg(timetable: Timetable, findings: Findings, view: View) -> Text {
   frame = Frame(timetable.stations, view.shown else busy_hours(timetable, findings), view.scale)
   colours = class_colours(timetable.trains)
-  runs = timetable.trains.flat_map(train => runs_of(train, colours[train.class], frame))
-  circled = circles.in_frame(findings.marks, frame)
-  numbers = numbering.places(circled, frame)
-  bands = findings.room.map(room => shading.in_frame(room, frame)) else []
-  extra_runs = findings.room?.next_fit.map(extra => runs_of(extra, shading.colour, frame)) else []
+  drawn = Plot(frame, timetable.trains, colours, findings)
 
   (key, key_width) = captions.draw_key(key_entries(colours, findings))
   title_width = Font.title.width_of(timetable.title) + 2.0 * margin
   page_width = max(frame.outer_right(), max(key_width, title_width)).ceil()
-  var sections: List<Section> = [
-    Section { heading: "Conflicts", lines: circles.notes(circled, findings.marks.size) },
-  ]
-  if findings.room is some(room) { sections.push(room_notes(timetable, room)) }
+  sections = note_sections(timetable, findings, drawn.circled)
   (notes, page_height) = captions.draw_notes(sections, frame.bottom() + 44.0, page_width)
-  (width, height) = (px(page_width), px(page_height))
 
-  has_waits = findings.room is some(room) and room.windows.any(window => window.has_to_wait())
-  styles: List<Html> = if has_waits { [style, waiting_style] } else { [style] }
+  (width, height) = (px(page_width), px(page_height))
   page: Html = """
     <svg xmlns="http://www.w3.org/2000/svg" width="{width}" height="{height}" viewBox="0 0 {width} {height}">
     <title>{timetable.title}</title>
-    {styles}<rect width="100%" height="100%" fill="#fff"/>
+    {styles_for(findings)}<rect width="100%" height="100%" fill="#fff"/>
     <clipPath id="plot"><rect x="{px(frame.left)}" y="0" width="{px(frame.width)}" height="{height}"/></clipPath>
     <text class="title" x="{px(margin)}" y="38">{timetable.title}</text>
     <text class="summary" x="{px(margin)}" y="58">{report.summary(timetable, findings)}</text>
-    {key}<g id="windows" clip-path="url(#plot)">
-    {bands.map(band => band.draw())}</g>
-    {grid.draw(frame)}<g id="extra" clip-path="url(#plot)">
-    {extra_runs.map(run => draw_run(run, "train extra"))}</g>
-    <g id="trains" clip-path="url(#plot)">
-    {runs.map(run => draw_run(run, "train"))}</g>
-    <g id="labels">
-    {draw_labels(runs + extra_runs, bands, circled, numbers.filter_map(place => place), frame)}</g>
-    <g id="conflicts">
-    {List.filled_by(circled.size, at => circled[at].draw(numbers[at]))}</g>
-    {notes}</svg>
+    {key}{drawn.draw()}{notes}</svg>
 
     """
   page.xml()
+}
+
+fn styles_for(findings: Findings) -> List<Html> {
+  has_waits = findings.room is some(room) and room.windows.any(window => window.has_to_wait())
+  if has_waits { [style, waiting_style] } else { [style] }
 }
 
 // Returns the time in which trains run, with a little to spare, and from one ten minutes to
@@ -101,43 +77,9 @@ fn class_colours(trains: [Train]) -> Map<Text, Text> {
   colours
 }
 
-fn runs_of(train: Train, colour: Str, frame: Frame) -> List<Run> {
-  span = train.span()
-  frame.showings(span.start, span.length - 1)
-    .map(start => Run { number: train.number, colour, points: frame.path(train, start) })
-}
-
-fn draw_run(run: Run, class: Str) -> Html {
-  "<polyline class='{class}' stroke='{run.colour}' points='{points_text(run.points)}'><title>{run.number}</title></polyline>\n"
-}
-
-// Trains choose their places first, since their numbers matter most.
-fn draw_labels(
-  runs: [Run],
-  bands: [Band],
-  circled: [Circle],
-  number_places: [Area],
-  frame: Frame,
-) -> List<Html> {
-  var layout = Layout(frame.left, frame.right()), parts = List<Html>()
-  for run in runs { layout.avoid_line(run.points) }
-  for band in bands { layout.avoid_line([band.opens, band.closes]) }
-  for circle in circled { layout.avoid_area(circle.square(circles.label_reach)) }
-  for area in number_places + names.on_plot(frame) { layout.avoid_area(area) }
-  for area in names.in_margins(frame) { layout.avoid_margin(area) }
-  for run in runs {
-    label = layout.place(run.points, train_number_font.width_of(run.number)) else continue
-    parts.push(label.draw(run.number, run.colour, "number"))
-  }
-
-  for band in bands {
-    middle = band.middle else continue
-    words = report.departures_text(band.window.departures)
-    label = layout.place(middle, Font.small.width_of(words), inside: frame.plot()) else continue
-    parts.push(label.draw(words, band.label_colour(), band.class("times")))
-  }
-
-  parts
+fn note_sections(timetable: Timetable, findings: Findings, circled: [Circle]) -> List<Section> {
+  conflicts = Section { heading: "Conflicts", lines: circles.notes(circled, findings.marks.size) }
+  if findings.room is some(room) { [conflicts, room_notes(timetable, room)] } else { [conflicts] }
 }
 
 fn room_notes(timetable: Timetable, room: Room) -> Section {

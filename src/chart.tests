@@ -1,4 +1,5 @@
 import ./findings
+import ./frame { Point }
 import ./reader
 import ./samples
 
