@@ -55,21 +55,33 @@ fn lines_of(train: Train, colour: Str, frame: Frame) -> List<TrainLine> {
     .map(start => TrainLine { number: train.number, colour, points: frame.path(train, start) })
 }
 
-// Each group is drawn over those before it. The page has to define the clip path `plot`.
-pub fn Plot.draw(self) -> Html {
-  """
-    <g id="windows" clip-path="url(#plot)">
-    {@bands.map(band => band.draw())}</g>
-    {grid.draw(@frame)}<g id="extra" clip-path="url(#plot)">
-    {@extra_lines.map(line => line.draw("train extra"))}</g>
-    <g id="trains" clip-path="url(#plot)">
-    {@train_lines.map(line => line.draw("train"))}</g>
-    <g id="labels">
-    {@draw_labels()}</g>
-    <g id="conflicts">
-    {List.filled_by(@circled.size, at => @circled[at].draw(@number_places[at]))}</g>
+// Each group is drawn over those before it. The pieces aren't joined, which would copy what may be
+// a very large chart.
+pub fn Plot.draw(self) -> List<Html> {
+  var parts = group("windows", @bands.map(band => band.draw()), is_clipped: true)
+  parts.push(grid.draw(@frame))
+  parts += group("extra", @extra_lines.map(line => line.draw("train extra")), is_clipped: true)
+  parts += group("trains", @train_lines.map(line => line.draw("train")), is_clipped: true)
+  parts += group("labels", @draw_labels())
+  parts += group("conflicts", @draw_circles())
+  parts
+}
 
-    """
+// The page defines the clip path.
+fn group(id: Str, take parts: List<Html>, is_clipped: Bool = false) -> List<Html> {
+  start: Html = if is_clipped {
+    "<g id=\"{id}\" clip-path=\"url(#plot)\">\n"
+  } else {
+    "<g id=\"{id}\">\n"
+  }
+
+  parts.insert(0, start)
+  parts.push("</g>\n")
+  parts
+}
+
+fn Plot.draw_circles(self) -> List<Html> {
+  List.filled_by(@circled.size, at => @circled[at].draw(@number_places[at]))
 }
 
 fn TrainLine.draw(self, class: Str) -> Html {
