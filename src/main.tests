@@ -1,6 +1,6 @@
 // These tests run the real main on a simulated machine.
 import server/scenarios { CommandResult, read_file, read_file_bytes, run_command, write_file }
-import ./samples
+import ./samples { line_passing_twice, short_line }
 
 const example: [u8] = embed "../examples/late-evening.txt"
 const one_train = samples.line + "train A\n06:00 Ash\n06:30 Dale\n"
@@ -247,18 +247,16 @@ test "a damaged timetable is refused or drawn, and never crashes" (position: u16
   expect chart.svg(timetable, found, View {}).ends_with("</svg>\n")
 }
 
-const three_stations = "headway 3m; station 0 Ash; station 30 Birch passing 1; station 60 Cedar;"
 const express = "train 101 Express; 06:10 Ash; 06:30 Cedar;"
 const stopping_calls = "06:00 Ash; 06:15 06:16 Birch; 06:31 Cedar"
-const two_up_trains = """
-  headway 3m; station 0 Ash; station 30 Birch passing 1; station 60 Cedar passing 1; station 90 Dale
-  train 201; 08:10 Dale; 08:40 Ash; train 203; 08:30 Dale; 09:00 Ash;
-  """
+
+const two_up_trains =
+  line_passing_twice + "train 201; 08:10 Dale; 08:40 Ash; train 203; 08:30 Dale; 09:00 Ash;"
+
 const up_calls = "07:58 Dale; 08:15 08:16 Cedar; 08:36 08:37 Birch; 08:52 Ash"
 
-// A semicolon stands for a line break.
 fn run_on(command: Str, timetable: Str) -> CommandResult {
-  run_command(command, input: timetable.replace(";", "\n"))
+  run_command(command, input: samples.in_lines(timetable))
 }
 
 test "check lists both kinds of window, and says how long the extra waits" with scenarios {
@@ -272,7 +270,7 @@ test "check lists both kinds of window, and says how long the extra waits" with 
 
     """
   with_tool(() => {
-    expect run_on("check -", three_stations + express + "extra X1; wait 10m;" + stopping_calls)
+    expect run_on("check -", short_line + express + "extra X1; wait 10m;" + stopping_calls)
       == CommandResult { stdout }
   })
 }
@@ -295,7 +293,7 @@ test "the allowance is for all the stops together" with scenarios {
 }
 
 test "the extra can't wait on a track that another train needs" with scenarios {
-  timetable = three_stations + express + """
+  timetable = short_line + express + """
     clearance 1m; train 701; 06:19 06:45 Birch; 07:00 Cedar; train 103; 07:10 Ash; 07:30 Cedar
     extra X1; wait 20m; {stopping_calls}
     """
@@ -319,7 +317,7 @@ test "the extra can't wait on a track that another train needs" with scenarios {
 test "a wait with no stop is a mistake" with scenarios {
   extra = "extra X1; wait 10m; 06:00 Ash; 06:15 Birch; 06:31 Cedar"
   with_tool(() => {
-    refused = run_on("check -", three_stations + express + extra)
+    refused = run_on("check -", short_line + express + extra)
     expect refused.exit_code == 2 and refused.stdout == "" and refused.stderr.contains("input:9: ")
   })
 }
@@ -360,7 +358,7 @@ test "path can spend the whole allowance, over several stops" with scenarios {
 }
 
 test "path looks from --at on, needs no wait, and ignores other conflicts" with scenarios {
-  timetable = three_stations + express + "extra X1 Stopping;" + stopping_calls
+  timetable = short_line + express + "extra X1 Stopping;" + stopping_calls
   clash = "; train A; 12:00 Cedar; 12:30 Ash; train B; 12:01 Cedar; 12:31 Ash"
   stdout = "train X1 Stopping\n  06:13:00 Ash\n  06:28:00 06:29:00 Birch\n  06:44:00 Cedar\n"
   with_tool(() => {
@@ -372,7 +370,7 @@ test "path looks from --at on, needs no wait, and ignores other conflicts" with 
 }
 
 test "path exits with 1 if nothing fits, and with 2 if there's no extra" with scenarios {
-  full = three_stations.replace("3m", "12h") + express + "extra X1; wait 1m;" + stopping_calls
+  full = short_line.replace("3m", "12h") + express + "extra X1; wait 1m;" + stopping_calls
   with_tool(() => {
     expect run_on("path -", full) == CommandResult {
       exit_code: 1,
@@ -406,7 +404,7 @@ test "path writes both times at a station whose name starts like a time" with sc
 
 test "a path can be pasted back, whatever its stations are called" with scenarios {
   name = each("1:2 Junction", "06:20", "7 Oaks: East", "Yard #2", "wait 5m", "A\u{200f}\u{1b}[2J")
-  rest = (three_stations + express + "station 70 {name}; station 80 End;")
+  rest = (short_line + express + "station 70 {name}; station 80 End;")
   extra = "extra #1 Night  mail; wait 10m; {stopping_calls}; 06:41 End"
   with_tool(() => {
     printed = run_on("path -", rest + extra).stdout
@@ -415,10 +413,9 @@ test "a path can be pasted back, whatever its stations are called" with scenario
   })
 }
 
-const odd_express = three_stations + "train 101 Express; 06:10:20 Ash; 06:30:20 Cedar;"
+const odd_express = short_line + "train 101 Express; 06:10:20 Ash; 06:30:20 Cedar;"
 const waits_for_odd_express = odd_express + "extra X1 Stopping; wait 10m;" + stopping_calls
-const quarter_minutes = """
-  headway 3m; station 0 Ash; station 30 Birch passing 1; station 60 Cedar passing 1; station 90 Dale
+const quarter_minutes = line_passing_twice + """
   train 201; 08:10:02 Dale; 08:40:02 Ash; train 203; 08:35:25 Dale; 09:05:25 Ash
   extra X3; wait 20m; 07:58 Dale; 08:15 08:16:30 Cedar; 08:42:15 08:43 Birch; 08:58:45 Ash
   """
@@ -553,18 +550,13 @@ test "--round exits with 1 if only a time that isn't round would fit" with scena
 }
 
 test "a slip isn't taken as a class or a name, or blamed on the line above" with scenarios {
-  plain_line = three_stations.replace(" passing 1", "")
+  plain_line = short_line.replace(" passing 1", "")
   train_a = "train A; 06:00 Ash; 06:20 Cedar;"
   slips: List<(Text, Text, Int, Text)> = [
     ("check", plain_line + train_a + "train B 06:01 Ash; 06:14 Birch; 06:24 Cedar", 8, "06:01"),
-    ("path", three_stations + express + "extra X1 Stopping wait 10m;" + stopping_calls, 8, "wait"),
-    ("chart", three_stations.replace("passing", "Passing") + train_a, 3, "Passing"),
-    (
-      "check",
-      three_stations + express + "extra X1 Stopping; Wait 10m;" + stopping_calls,
-      9,
-      "Wait",
-    ),
+    ("path", short_line + express + "extra X1 Stopping wait 10m;" + stopping_calls, 8, "wait"),
+    ("chart", short_line.replace("passing", "Passing") + train_a, 3, "Passing"),
+    ("check", short_line + express + "extra X1 Stopping; Wait 10m;" + stopping_calls, 9, "Wait"),
   ]
   (command, timetable, line, word) = slips[each(0..slips.size)]
   with_tool(() => {

@@ -113,11 +113,11 @@ test "marks are in order from the start of the day's service" {
 
 test "every conflict has a mark that names its train" (
   rules: samples.Rules,
-  plans: List<samples.Plan>,
+  journeys: List<samples.Journey>,
 ) {
   var text = samples.line_text(rules)
-  for at, plan in plans.first_items(10) {
-    text.add("train T{at}\n" + samples.calls_text(plan, plan.start))
+  for at, journey in journeys.first_items(10) {
+    text.add("train T{at}\n" + samples.calls_text(journey, journey.start))
   }
 
   timetable = reader.parse(text)

@@ -3,24 +3,29 @@ import ./clock
 import ./reader
 import ./timetable { Timetable }
 
-pub const line = """
+pub const short_line = """
   headway 3m
   station 0 Ash
   station 30 Birch passing 1
   station 60 Cedar
-  station 90 Dale
 
   """
+pub const line = short_line + "station 90 Dale\n"
+pub const line_passing_twice = line.replace("Cedar", "Cedar passing 1")
 
-// Reads trains on the line above. A semicolon stands for a line break.
-pub fn with_trains(trains: Str) -> Timetable { reader.parse(line + trains.replace(";", "\n")) }
+// In the tests' timetables, a semicolon stands for a line break.
+pub fn in_lines(text: Str) -> Text { text.replace(";", "\n") }
+
+pub fn parse(text: Str) -> Timetable { reader.parse(in_lines(text)) }
+
+pub fn with_trains(trains: Str) -> Timetable { parse(line + trains) }
 
 // Generated trains are crowded into the minutes round midnight, so that ties and near misses are
 // common.
 type Few = Int where 0 <= it <= 7
 type Start = Int where -40 <= it <= 40
-pub data Step { stands: Few, runs: Few }
-pub data Plan { start: Start, is_up: Bool, skips: Few, first: Step, rest: List<Step> }
+pub data Pace { stands: Few, runs: Few }
+pub data Journey { start: Start, is_up: Bool, skips: Few, first: Pace, rest: List<Pace> }
 pub data Rules { headway: Few, clearance: Few, has_passing_track: [Bool; 4] }
 
 pub fn line_text(rules: Rules) -> Text {
@@ -33,16 +38,16 @@ pub fn line_text(rules: Rules) -> Text {
 }
 
 // Writes the lines that go under a `train` or an `extra`.
-pub fn calls_text(plan: Plan, departure: Int) -> Text {
-  var steps: List<Step> = [plan.first], text = "", time = departure - plan.first.stands
-  steps.extend(plan.rest.first_items(2 - plan.skips % 3))
-  steps.push(plan.first)
-  for at, step in steps {
-    reached = plan.skips % 3 + at
+pub fn calls_text(journey: Journey, departure: Int) -> Text {
+  var paces: List<Pace> = [journey.first], text = "", time = departure - journey.first.stands
+  paces.extend(journey.rest.first_items(2 - journey.skips % 3))
+  paces.push(journey.first)
+  for at, pace in paces {
+    reached = journey.skips % 3 + at
     arrives = clock.time_text(clock.after(0, time))
-    leaves = clock.time_text(clock.after(0, time + step.stands))
-    text.add("{arrives} {leaves} S{if plan.is_up { 3 - reached } else { reached }}\n")
-    time += step.stands + 1 + 3 * step.runs
+    leaves = clock.time_text(clock.after(0, time + pace.stands))
+    text.add("{arrives} {leaves} S{if journey.is_up { 3 - reached } else { reached }}\n")
+    time += pace.stands + 1 + 3 * pace.runs
   }
 
   text

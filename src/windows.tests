@@ -79,7 +79,7 @@ test "a window can last all day, and a tie for its least wait goes to the first 
     train G; 12:00 Cedar; 12:10 Dale; train H; 18:00 Cedar; 18:10 Dale
     extra X; wait 11h; 00:00 Ash; 00:09 00:10 Birch; 00:20 00:21 Cedar; 00:31 Dale
     """
-  expect runs_in(reader.parse(trains.replace(";", "\n"))).windows().map(window_text)
+  expect runs_in(samples.parse(trains)).windows().map(window_text)
     == ["00:00:00-23:59:59 (2h49m at 05:50:00)"]
 }
 
@@ -129,13 +129,13 @@ fn is_free_of_conflicts(text: Str) -> Bool { conflicts.find(reader.parse(text)).
 // The two searches share no logic, so each is a check on the other.
 test "the extra can be added without a conflict exactly in its windows" (
   rules: Rules,
-  plans: List<samples.Plan>,
-  extra: samples.Plan,
+  journeys: List<samples.Journey>,
+  extra: samples.Journey,
 ) {
   set_time_limit(120s)
   var text = samples.line_text(rules)
-  for at, plan in plans.first_items(12) {
-    with_train = text + "train {at}\n" + samples.calls_text(plan, plan.start)
+  for at, journey in journeys.first_items(12) {
+    with_train = text + "train {at}\n" + samples.calls_text(journey, journey.start)
     if is_free_of_conflicts(with_train) { text = with_train }
   }
 
