@@ -4,9 +4,10 @@ import ./samples { line_passing_twice, short_line }
 
 const example: [u8] = embed "../examples/late-evening.txt"
 const one_train = samples.line + "train A\n06:00 Ash\n06:30 Dale\n"
+const draft = short_line + "train A\n06:00 Ash\n06:2 Cedar\n"
 
 fn with_tool(scene: fn()) {
-  scenarios.run(main, autostart: false, files: [("in", one_train)], scene)
+  scenarios.run(main, autostart: false, files: [("in", one_train), ("draft.txt", draft)], scene)
 }
 
 test "check exits with 0 if there's no conflict" with scenarios {
@@ -131,12 +132,13 @@ test "check says if the extra always fits, only just fits or never does" with sc
   })
 }
 
-test "chart prints the picture or saves it" with scenarios {
+test "chart prints the picture or saves it, and says if it can't" with scenarios {
   with_tool(() => {
     printed = run_command("chart in")
     expect printed.exit_code == 0 and printed.stdout.starts_with("<svg")
     expect run_command("chart in -o out.svg") == CommandResult {}
     expect read_file("out.svg") == printed.stdout
+    expect run_command("chart in -o missing/out.svg").exit_code == 3
   })
 }
 
@@ -153,43 +155,15 @@ test "chart shows the times that are asked for" with scenarios {
   })
 }
 
-test "chart never overwrites the timetable, and says if it can't save" with scenarios {
+test "chart never overwrites a timetable, finished or not, however it reads its own"
+    with scenarios {
+  (source, out, contents) =
+    each(("in", "./in", one_train), ("-", "in", one_train), ("in", "draft.txt", draft))
+  stderr = "train-graph: --out would overwrite {out}, which isn't a chart\n"
   with_tool(() => {
-    expect run_command("chart in -o ./in") == CommandResult {
-      exit_code: 2,
-      stderr: "train-graph: --out would overwrite ./in, which isn't a chart\n",
-    }
-
-    expect read_file("in") == one_train
-    expect run_command("chart in -o missing/out.svg").exit_code == 3
-  })
-}
-
-test "chart doesn't overwrite a timetable that it reads from standard input" with scenarios {
-  with_tool(() => {
-    expect run_command("chart - -o in", input: one_train).exit_code == 2
-    expect read_file("in") == one_train
-  })
-}
-
-test "chart doesn't overwrite a draft that has a typo in it" with scenarios {
-  draft = """
-    headway 3m
-    station 0 Ash
-    station 30 Birch
-    station 60 Cedar
-    train A
-      06:00 Ash
-      06:2 Cedar
-
-    """
-  with_tool(() => {
-    write_file("draft.txt", draft)
-    refused = run_command("chart in --out draft.txt")
-    expect refused.exit_code == 2 and refused.stdout == "" and refused.stderr.contains("overwrite")
-    expect read_file("draft.txt") == draft
-    checked = run_command("check draft.txt")
-    expect checked.exit_code == 2 and checked.stderr.contains("draft.txt:7")
+    expect run_command("chart {source} --out {out}", input: one_train)
+      == CommandResult { exit_code: 2, stderr }
+    expect read_file(out.trim_prefix("./")) == contents
   })
 }
 
@@ -217,6 +191,8 @@ test "bad input is named, and exits with 2" with scenarios {
       stderr: "train-graph: standard input:9: no station named Elm is listed above\n",
     }
 
+    checked = run_command("check draft.txt")
+    expect checked.exit_code == 2 and checked.stderr.contains("draft.txt:7")
     expect run_command("--help").stdout.contains("usage")
   })
 }
