@@ -1,7 +1,7 @@
 import ./findings
 import ./frame { Point }
 import ./reader
-import ./samples
+import ./samples { stopping_calls }
 
 fn chart_of(trains: Str, view: View = View {}) -> Text {
   timetable = samples.with_trains(trains)
@@ -90,15 +90,27 @@ test "an extra that never fits is neither shaded nor drawn" {
   expect chart.contains("leave Cedar at any time of day")
 }
 
-const stopping = "06:00 Ash; 06:15 06:16 Birch; 06:31 Cedar"
-
 test "windows with waits have a colour of their own, which the key names" {
   express = "train A; 06:10 Ash; 06:30 Cedar; extra X;"
-  chart = chart_of(express + "wait 10m;" + stopping)
+  chart = chart_of(express + "wait 10m;" + stopping_calls)
   expect chart.count(`<polygon class="window waiting"`) == 1 and chart.contains(".window.waiting")
   expect chart.contains(">Room for X<") and chart.contains(">Room for X if it waits<")
-  expect not chart_of(express + stopping).contains("wait")
-  expect chart_of(express + "wait 1s;" + stopping) == chart_of(express + stopping)
+  expect not chart_of(express + stopping_calls).contains("wait")
+  expect chart_of(express + "wait 1s;" + stopping_calls) == chart_of(express + stopping_calls)
+}
+
+test "a window's label doesn't run out of the plot" {
+  timetable = reader.parse(samples.example.utf8_lossy())
+  found = findings.about(timetable)
+  expect svg(timetable, found, View {}).contains(">23:38:00 to 23:52:07</text></g>")
+
+  // Only two minutes of the window are shown, which is no room for its label.
+  until_23_40 = Span { start: 22 * clock.hour, length: 100 * clock.minute }
+  cut_short = svg(timetable, found, View { shown: until_23_40 })
+  expect not cut_short.contains(">23:38:00 to 23:52:07</text></g>")
+  for number in ["701", "101", "301", "703", "103", "102", "702", "104", "302", "X1"] {
+    expect cut_short.contains(">{number}</text></g>")
+  }
 }
 
 const both_ways_at_cedar = """

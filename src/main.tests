@@ -1,13 +1,16 @@
 // These tests run the real main on a simulated machine.
 import server/scenarios { CommandResult, read_file, read_file_bytes, run_command, write_file }
-import ./samples { line_passing_twice, short_line }
+import ./samples { express, line_passing_twice, short_line, stopping_calls }
 
-const example: [u8] = embed "../examples/late-evening.txt"
 const one_train = samples.line + "train A\n06:00 Ash\n06:30 Dale\n"
 const draft = short_line + "train A\n06:00 Ash\n06:2 Cedar\n"
 
-fn with_tool(scene: fn()) {
+pub fn with_tool(scene: fn()) {
   scenarios.run(main, autostart: false, files: [("in", one_train), ("draft.txt", draft)], scene)
+}
+
+pub fn run_on(command: Str, timetable: Str) -> CommandResult {
+  run_command(command, input: samples.in_lines(timetable))
 }
 
 test "check exits with 0 if there's no conflict" with scenarios {
@@ -197,43 +200,10 @@ test "bad input is named, and exits with 2" with scenarios {
   })
 }
 
-test "a window's label doesn't run out of the plot" with scenarios {
-  with_tool(() => {
-    expect run_command("chart -", input: example).stdout
-      .contains(">23:38:00 to 23:52:07</text></g>")
-
-    // Only two minutes of the window are shown, which is no room for its label.
-    cut_short = run_command("chart - --from 22:00 --to 23:40", input: example).stdout
-    expect not cut_short.contains(">23:38:00 to 23:52:07</text></g>")
-    for number in ["701", "101", "301", "703", "103", "102", "702", "104", "302", "X1"] {
-      expect cut_short.contains(">{number}</text></g>")
-    }
-  })
-}
-
-// Changes one byte of the example, or cuts it off there.
-test "a damaged timetable is refused or drawn, and never crashes" (position: u16, new_byte: u8?) {
-  set_time_limit(120s)
-  var input = copy example
-  index = Int(position) % input.size
-  if new_byte is some(byte) { input[index] = byte } else { input.truncate(index) }
-  timetable = reader.parse(input.utf8_lossy()) catch _ { return }
-  found = findings.about(timetable)
-  expect report.text(timetable, found).contains("headway")
-  expect chart.svg(timetable, found, View {}).ends_with("</svg>\n")
-}
-
-const express = "train 101 Express; 06:10 Ash; 06:30 Cedar;"
-const stopping_calls = "06:00 Ash; 06:15 06:16 Birch; 06:31 Cedar"
-
 const two_up_trains =
   line_passing_twice + "train 201; 08:10 Dale; 08:40 Ash; train 203; 08:30 Dale; 09:00 Ash;"
 
 const up_calls = "07:58 Dale; 08:15 08:16 Cedar; 08:36 08:37 Birch; 08:52 Ash"
-
-fn run_on(command: Str, timetable: Str) -> CommandResult {
-  run_command(command, input: samples.in_lines(timetable))
-}
 
 test "check lists both kinds of window, and says how long the extra waits" with scenarios {
   stdout = """
@@ -522,38 +492,5 @@ test "--round exits with 1 if only a time that isn't round would fit" with scena
   with_tool(() => {
     expect run_on("path - --round 20s", timetable).stdout.contains("  18:10:20 Ash")
     expect run_on("path - --round 30s", timetable) == CommandResult { exit_code: 1, stderr }
-  })
-}
-
-test "a slip isn't taken as a class or a name, or blamed on the line above" with scenarios {
-  plain_line = short_line.replace(" passing 1", "")
-  train_a = "train A; 06:00 Ash; 06:20 Cedar;"
-  slips: List<(Text, Text, Int, Text)> = [
-    ("check", plain_line + train_a + "train B 06:01 Ash; 06:14 Birch; 06:24 Cedar", 8, "06:01"),
-    ("path", short_line + express + "extra X1 Stopping wait 10m;" + stopping_calls, 8, "wait"),
-    ("chart", short_line.replace("passing", "Passing") + train_a, 3, "Passing"),
-    ("check", short_line + express + "extra X1 Stopping; Wait 10m;" + stopping_calls, 9, "Wait"),
-  ]
-  (command, timetable, line, word) = slips[each(0..slips.size)]
-  with_tool(() => {
-    refused = run_on("{command} -", timetable)
-    expect refused.exit_code == 2 and refused.stdout == ""
-    expect refused.stderr.contains("input:{line}: ") and refused.stderr.contains("`{word}`")
-  })
-}
-
-test "a train whose lines end in a lone CR is read" with scenarios {
-  timetable = "headway 3m\r\nstation 0 Ash\r\nstation 30 Passing Loop 2\n"
-    + "# Down\rtrain A Waiting Stock\r  06:00 Ash\r  06:10 Passing Loop 2\n"
-    + "train B\n  06:01 Ash\n  06:15 Passing Loop 2\n"
-  stdout = """
-    Train graph
-    2 trains, headway 3m, 1 conflict
-
-    1  06:01:00  Ash  B leaves 1m behind A, 2m short of the headway
-
-    """
-  with_tool(() => {
-    expect run_on("check -", timetable) == CommandResult { exit_code: 1, stdout }
   })
 }

@@ -1,3 +1,7 @@
+import server/scenarios { CommandResult }
+import ./main { run_on, with_tool }
+import ./samples { express, short_line, stopping_calls }
+
 const line = """
   headway 3m
   station 0 Ash
@@ -236,6 +240,39 @@ test "an unknown word is blamed, wherever its line is" {
   word = each("Wait", "Train", "Ash", "O6:10")
   rows.insert(at, "{word} 10m")
   expect is_refused_at(rows.join("\n"), at + 1, word)
+}
+
+test "a slip isn't taken as a class or a name, or blamed on the line above" with scenarios {
+  plain_line = short_line.replace(" passing 1", "")
+  train_a = "train A; 06:00 Ash; 06:20 Cedar;"
+  slips: List<(Text, Text, Int, Text)> = [
+    ("check", plain_line + train_a + "train B 06:01 Ash; 06:14 Birch; 06:24 Cedar", 8, "06:01"),
+    ("path", short_line + express + "extra X1 Stopping wait 10m;" + stopping_calls, 8, "wait"),
+    ("chart", short_line.replace("passing", "Passing") + train_a, 3, "Passing"),
+    ("check", short_line + express + "extra X1 Stopping; Wait 10m;" + stopping_calls, 9, "Wait"),
+  ]
+  (command, timetable, line_number, word) = slips[each(0..slips.size)]
+  with_tool(() => {
+    refused = run_on("{command} -", timetable)
+    expect refused.exit_code == 2 and refused.stdout == ""
+    expect refused.stderr.contains("input:{line_number}: ") and refused.stderr.contains("`{word}`")
+  })
+}
+
+test "a train whose lines end in a lone CR is read" with scenarios {
+  timetable = "headway 3m\r\nstation 0 Ash\r\nstation 30 Passing Loop 2\n"
+    + "# Down\rtrain A Waiting Stock\r  06:00 Ash\r  06:10 Passing Loop 2\n"
+    + "train B\n  06:01 Ash\n  06:15 Passing Loop 2\n"
+  stdout = """
+    Train graph
+    2 trains, headway 3m, 1 conflict
+
+    1  06:01:00  Ash  B leaves 1m behind A, 2m short of the headway
+
+    """
+  with_tool(() => {
+    expect run_on("check -", timetable) == CommandResult { exit_code: 1, stdout }
+  })
 }
 
 type LineEnd = lf | cr_lf | cr

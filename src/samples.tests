@@ -13,6 +13,11 @@ pub const short_line = """
 pub const line = short_line + "station 90 Dale\n"
 pub const line_passing_twice = line.replace("Cedar", "Cedar passing 1")
 
+pub const express = "train 101 Express; 06:10 Ash; 06:30 Cedar;"
+pub const stopping_calls = "06:00 Ash; 06:15 06:16 Birch; 06:31 Cedar"
+
+pub const example: [u8] = embed "../examples/late-evening.txt"
+
 // In the tests' timetables, a semicolon stands for a line break.
 pub fn in_lines(text: Str) -> Text { text.replace(";", "\n") }
 
