@@ -16,6 +16,11 @@ pub const line_passing_twice = line.replace("Cedar", "Cedar passing 1")
 pub const express = "train 101 Express; 06:10 Ash; 06:30 Cedar;"
 pub const stopping_calls = "06:00 Ash; 06:15 06:16 Birch; 06:31 Cedar"
 
+pub const two_up_trains =
+  line_passing_twice + "train 201; 08:10 Dale; 08:40 Ash; train 203; 08:30 Dale; 09:00 Ash;"
+
+pub const up_calls = "07:58 Dale; 08:15 08:16 Cedar; 08:36 08:37 Birch; 08:52 Ash"
+
 pub const example: [u8] = embed "../examples/late-evening.txt"
 
 // In the tests' timetables, a semicolon stands for a line break.
