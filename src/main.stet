@@ -148,24 +148,31 @@ const standard_streams: List<Text> = [
   "/dev/stdout", "/dev/stderr", "/dev/fd/1", "/dev/fd/2", "/proc/self/fd/1", "/proc/self/fd/2",
 ]
 
-// This goes by what the file holds, since a timetable that comes through a pipe has no name. A
-// draft may hold anything, so only what's known to be a chart is replaced.
+// This goes by what the file holds, and not by its name, since a timetable that comes through a
+// pipe has none. A new file, a pipe or a device holds nothing that could be lost.
 fn may_write(out: cli.File) -> Bool {
   stat = io.stat(out.path()) else return true
   if stat.kind != :file { return true }
-  if standard_streams.has(out.text()) { return not holds_timetable(out.path()) }
-  stat.size == 0 or io.open(out.path()).read_exact(0, 4) is some(start) and start == "<svg".bytes
+  if standard_streams.has(out.text()) { return may_add_to(out.path()) }
+  may_replace(out.path(), stat.size)
 }
 
-fn holds_timetable(path: Path) -> Bool {
+// A draft may hold anything, so only an empty file or what's known to be a chart is replaced.
+fn may_replace(path: Path, size: Int) -> Bool {
+  size == 0 or io.open(path).read_exact(0, 4) is some(start) and start == "<svg".bytes
+}
+
+// The file behind a standard stream may be a log, or a page that's being put together, and it keeps
+// what it has. So only a finished timetable is refused, which a chart at its end would spoil.
+fn may_add_to(path: Path) -> Bool {
   bytes = io.read(path)
-  text = bytes.utf8() else return false
-  _ = reader.parse(text) catch _ { return false }
-  true
+  text = bytes.utf8() else return true
+  _ = reader.parse(text) catch _ { return true }
+  false
 }
 
 fn draw(file: cli.FileOrDash, options: ChartOptions) -> u8 {
-  // Nothing is written to a file that hasn't been looked at, and found to be no one's timetable.
+  // Nothing is written to --out until `may_write` has found that it may be replaced or added to.
   claim before io.save_or_print(_, _) {
     if options.out is some(out) { may_write(out) returned true }
   }
