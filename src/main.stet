@@ -66,13 +66,14 @@ StepOption is FromText {
   }
 }
 
-// Each case holds the message for the user.
-type Failure = bad_input(Text) | write_failed(Text) | no_room(Text)
+// Each case holds the message for the user. If the output can't be written, that's an io.Error.
+type Failure = bad_input(Text) | no_room(Text)
 
 fn name_of(file: cli.FileOrDash) -> Text {
   if file.path() is none { "standard input" } else { file.text() }
 }
 
+// Input that can't be read is bad input, so any io.Error that reaches main is about the output.
 fn load(file: cli.FileOrDash) -> Timetable {
   bytes = io.reader_or_stdin(file.path()).read_all() catch e { fail Failure.bad_input("{e}") }
   name = name_of(file)
@@ -93,10 +94,7 @@ fn check(file: cli.FileOrDash) -> u8 {
 
   timetable = load(file)
   found = findings.about(timetable)
-  io.with_stdout(add => add(report.text(timetable, found))) catch e {
-    fail Failure.write_failed("{e}")
-  }
-
+  io.with_stdout(add => add(report.text(timetable, found)))
   if found.marks.is_empty() { 0 } else { 1 }
 }
 
@@ -132,7 +130,7 @@ fn print_path(file: cli.FileOrDash, options: PathOptions) -> u8 {
     lines = lines.map(line => printf.replace_control_chars(line))
   }
 
-  io.with_stdout(add => add(lines.join("\n") + "\n")) catch e { fail Failure.write_failed("{e}") }
+  io.with_stdout(add => add(lines.join("\n") + "\n"))
   0
 }
 
@@ -178,18 +176,12 @@ fn draw(file: cli.FileOrDash, options: ChartOptions) -> u8 {
   }
 
   timetable = load(file)
-  if options.out is some(out) {
-    is_allowed = may_write(out) catch e { fail Failure.write_failed("{e}") }
-    if not is_allowed {
-      fail Failure.bad_input("--out would overwrite {out.text()}, which isn't a chart")
-    }
+  if options.out is some(out) and not may_write(out) {
+    fail Failure.bad_input("--out would overwrite {out.text()}, which isn't a chart")
   }
 
   picture = chart.svg(timetable, findings.about(timetable), view_for(options))
-  io.save_or_print(options.out?.path(), add => add(picture)) catch e {
-    fail Failure.write_failed("{e}")
-  }
-
+  io.save_or_print(options.out?.path(), add => add(picture))
   0
 }
 
@@ -209,9 +201,9 @@ fn main() -> u8 {
   command = cli.read<Command>("train-graph") catch e { return cli.report(e) }
   run(command) catch failure {
     match failure {
-      :no_room(message) => report_error(1, message)
-      :bad_input(message) => report_error(2, message)
-      :write_failed(message) => report_error(3, message)
+      Failure(:no_room(message)) => report_error(1, message)
+      Failure(:bad_input(message)) => report_error(2, message)
+      io.Error(error) => report_error(3, "{error}")
     }
   }
 }

@@ -95,7 +95,9 @@ expect_text out "$(printf 'train X\033[2J')"
 expect_exit 0 python3 -c 'import pty, sys; pty.spawn(sys.argv[1:])' "$PROGRAM" path odd < /dev/null
 expect_text out "$(printf 'train X\357\277\275[2J')"
 
-expect_exit 3 sh -c '"$0" path odd > /dev/full' "$PROGRAM"
+for command in check chart path; do
+  expect_exit 3 sh -c '"$0" "$1" odd > /dev/full' "$PROGRAM" "$command"
+done
 
 expect_exit 2 "$PROGRAM" check missing
 expect_text err 'no such file or folder'
