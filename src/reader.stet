@@ -154,29 +154,47 @@ fn Reader.read_station(edit self, words: [Str]) {
 }
 
 // Returns the word of a name that has `passing` with a digit next, spaces and punctuation aside.
+// The digit may be in a later word, so the whole name is searched. Its words are one space apart,
+// so the spaces before a `passing` count the words before it.
 fn stray_passing(name: Str) -> Str? {
   parts = name.lower_ascii().split_text("passing")
   var words_before = 0
   for at in 1..parts.size {
     words_before += parts[at - 1].count(" ")
-    (_, next) = unicode.split_prefix_where(parts[at], letter => {
-      letter.is_space() or unicode.is_punctuation_or_symbol(letter)
-    })
-
-    if not next.is_empty() and next[0].is_digit() { return unicode.words(name)[words_before] }
+    if has_digit_next(parts[at]) { return unicode.words(name)[words_before] }
   }
 
   none
+}
+
+fn has_digit_next(text: Str) -> Bool {
+  (_, next) = unicode.split_prefix_where(text, letter => {
+    letter.is_space() or unicode.is_punctuation_or_symbol(letter)
+  })
+
+  not next.is_empty() and next[0].is_digit()
 }
 
 fn parse_metres(word: Str) -> Size? { Size.of((try Kilometres.read(word)).units) }
 
 fn parse_count(word: Str) -> Size? { Size.of(try word.parse_digits(10)) }
 
-// Whether a word of a train's own line looks like the start of a call or a wait.
+// A word looks like a time if it starts with a digit and has a colon. Returns what's before the
+// colon, which in a real time is the hour.
+fn hour_part(word: Str) -> Str? {
+  (hour, some(_)) = word.cut(':') else return none
+  if not hour.is_empty() and hour[0].is_digit() { hour } else { none }
+}
+
+// After a call's first time, such words are read as its second, even if a station has that name.
+// That includes `1A:2`, so a mistyped time is refused as a time, and not as an unknown station.
+pub fn starts_like_time(words: Str) -> Bool { hour_part(words.cut(' ').0) is not none }
+
+// Whether a word of a train's own line looks like the start of a call or a wait. No time is
+// expected there, and `1A:2` may well be a train's number, so the hour has to be all digits.
 fn belongs_below(word: Str) -> Bool {
-  (digits, rest) = unicode.split_prefix_where(word, letter => letter.is_digit())
-  not digits.is_empty() and rest.starts_with(":") or word.equals_no_case_ascii("wait")
+  hour_part(word) is some(hour) and hour.bytes.all(byte => byte.is_digit())
+    or word.equals_no_case_ascii("wait")
 }
 
 fn Reader.start_train(edit self, words: [Str], is_extra: Bool) {
@@ -248,12 +266,6 @@ fn Reader.read_call(edit self, words: [Str]) {
 
   passed = if draft.calls.last() is some(previous) { @calls_between(previous, call) } else { [] }
   if edit @draft is some(growing) { growing.calls += passed + [call] }
-}
-
-// After a call's first time, such words are read as its second, even if a station has that name.
-pub fn starts_like_time(words: Str) -> Bool {
-  (first, _) = words.cut(' ')
-  first.has(':') and first[0].is_digit()
 }
 
 fn Reader.parse_call(self, words: [Str]) -> Call {

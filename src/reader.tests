@@ -126,6 +126,7 @@ test "a mistake in a train is refused with its line number" {
   expect refusal(start + "06:10 Elm") == "7: no station named Elm is listed above"
   expect refusal(start + "06:10 Ash") == "7: the train is already at Ash"
   expect refusal(start + "06:70 Cedar") == "7: `06:70` isn't a time from 00:00 to 23:59:59"
+  expect refusal(start + "06:10 1A:2 Cedar") == "7: `1A:2` isn't a time from 00:00 to 23:59:59"
   expect refusal(start + "05:59 Cedar")
     == "7: 05:59:00 is before 06:00:00, or 12 hours or more after it"
   expect refusal(start + "06:10 06:09 Cedar")
