@@ -122,18 +122,14 @@ pub fn find(timetable: Timetable) -> Conflicts {
   spec legs = timetable.legs()
   spec stays = timetable.stays()
 
-  // Every conflict is flagged, and nothing else is.
+  // Between stations, every conflict is flagged, and nothing else is.
   claim every leg in legs {
     flags_fully(result.between_stations, leg, legs, timetable.headway)
   }
 
-  claim every fast in legs {
-    every slow in legs {
-      if is_overtake(fast, slow) { result.between_stations.has(:overtake(fast, slow)) }
-    }
-  }
-
   claim every conflict in result.between_stations { is_real(conflict, legs, timetable.headway) }
+
+  // The same goes for trains that find no track, and each is given with a train that's in its way.
   claim every stay in stays {
     flags_stay(result.at_stations, stay)
       == safety.finds_no_track(stay, stays, timetable.stations, timetable.clearance)
@@ -143,24 +139,12 @@ pub fn find(timetable: Timetable) -> Conflicts {
     stays.has(each.stay) and names_others(each, stays, timetable.stations, timetable.clearance)
   }
 
-  // If nothing is flagged, two trains on one track never come within a headway, on any two days.
-  claim if result.is_empty() {
-    every first in legs {
-      every second in legs {
-        every days: Int {
-          if safety.share_a_track(first, second) {
-            safety.keep_apart(first, second, days * clock.day, timetable.headway)
-          }
-        }
-      }
-    }
-  }
-
-  // And a timetable that's safe has nothing flagged.
+  // Nothing is flagged exactly if the timetable is safe. `check`'s exit code rests on this.
   claim result.is_empty() == safety.is_safe(timetable.traffic())
 
   // If nothing is flagged, no train arrives while another stands at a station that has no passing
-  // track.
+  // track. That follows from `is_safe`. It stays because it states the harm without safety.stet's
+  // count of tracks, so it would catch a slip that was made both there and in the code.
   claim if result.is_empty() {
     every standing in stays {
       every coming in stays {
@@ -176,6 +160,19 @@ pub fn find(timetable: Timetable) -> Conflicts {
   found = Conflicts {
     between_stations: between_stations(timetable.legs(), timetable.headway),
     at_stations: at_stations(timetable.stays(), timetable.stations, timetable.clearance),
+  }
+
+  // With nothing flagged, the trains keep apart. With anything flagged, the first is unsafe.
+  prove if found.is_empty() {
+    every first in legs {
+      every second in legs {
+        every days: Int {
+          if safety.share_a_track(first, second) {
+            safety.keep_apart(first, second, days * clock.day, timetable.headway)
+          }
+        }
+      }
+    }
   }
 
   proof {

@@ -56,9 +56,20 @@ pub fn about(timetable: Timetable) -> Findings {
     }
   }
 
+  found = conflicts.find(timetable)
+
+  // This is the part of `flags_fully` that the claim on overtakes needs.
+  prove every fast in legs {
+    every slow in legs {
+      if safety.share_a_track(fast, slow) and safety.gets_ahead(fast, slow) {
+        found.between_stations.has(:overtake(fast, slow))
+      }
+    }
+  }
+
   day_starts = spans.around(timetable.trains.map(train => train.span())).start
   Findings {
-    marks: marks.for_conflicts(timetable, conflicts.find(timetable), day_starts),
+    marks: marks.for_conflicts(timetable, found, day_starts),
     room: timetable.extra.map(extra => room_for(extra, timetable, day_starts)),
   }
 }
