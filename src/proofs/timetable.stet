@@ -72,6 +72,7 @@ pub proof fn is_delayed_by_its_waits(run: Train, written: Train, allowance: Int,
 
   // Running times are kept, so each call's delay follows from that of the call before it.
   prove every at in 0..run.calls.size { is_delayed_at(run, written, at) } by {
+    // This is an induction over the calls up to `at`.
     delays_add_up(run, written, allowance, at)
   }
 }
