@@ -1,21 +1,80 @@
 # Train graph with headways
 
-Draws a rail timetable as an SVG chart, with time across the page and stations down it. Each train
-is a slanted line with its number along the slope. Conflicts are circled, and the departures at which
-one more train would fit are shaded along its whole run: green, or yellow if it has to wait to be
-overtaken.
+This program helps a planner to check a rail timetable, and to find room in it for one more train. It
+draws the timetable as an SVG chart, with time across the page and stations down it, so that each
+train is a slanted line with its number along the slope.
 
-    stet build    # writes tmp/main
-    tmp/main chart examples/late-evening.txt --out tmp/evening.svg
+You give it the stations, the trains' times and the **headway**, which is the least time allowed
+between one train and the next on the same track. It circles each **conflict**, where a train runs too
+close, finds no free track at a station, or overtakes where it can't.
+
+You may also describe an **extra**, which is a train that you'd like to add. A **window** is a span of
+departure times at which the extra would conflict with nothing. The chart shades each window along the
+extra's whole run: green, or yellow if it would have to wait to be overtaken.
+
+## A first run
+
+This timetable is in examples/short-line.txt:
+
+    title A short line
+    headway 3m                     # Or 150s, or 2m30s.
+
+    station  0    Ash
+    station 30.5  Birch Cross  passing 1
+    station 60    Cedar
+
+    train 701 Stopping             # A number, and optionally a class, which sets its colour.
+      23:45           Ash
+      23:56 00:00:30  Birch Cross  # It arrives, and it leaves.
+      00:14           Cedar
+
+    train 101 Express
+      23:53  Ash
+      00:05  Cedar
+
+    extra X1                       # The train to find room for.
+      23:50  Ash
+      00:05  Cedar
+
+From the project's folder, build the program, which writes tmp/main, and draw the chart. Then open
+tmp/short-line.svg in a browser.
+
+    stet build
+    tmp/main chart examples/short-line.txt --out tmp/short-line.svg
+
+`check` lists the same conflicts and windows as text:
+
+    $ tmp/main check examples/short-line.txt
+    A short line
+    2 trains, headway 3m, 1 conflict
+
+    1  00:00:30  Birch Cross  701 leaves 1m24s behind 101, 1m36s short of the headway
+
+    Extra train X1 can leave Ash in 1 window. It doesn't fit at 23:50:00, and next fits at 00:02:00.
+      00:02:00 to 23:42:00
+
+The express overtakes 701 at Birch Cross, and 701 follows it out too soon. If 701 leaves at 00:02:30,
+there's no conflict. The window runs from just after midnight until late the next evening.
+
+`path` prints the extra's run at the first departure that fits, ready to paste in place of the extra:
+
+    $ tmp/main path examples/short-line.txt
+    train X1
+      00:02:00 Ash
+      00:09:38 Birch Cross
+      00:17:00 Cedar
+
+## Options and exit codes
+
+These commands use a busier timetable:
+
     tmp/main chart examples/late-evening.txt --from 23:50 --to 00:20 --scale 30 > tmp/midnight.svg
-    tmp/main check examples/late-evening.txt
     tmp/main path examples/late-evening.txt --at 23:00 --round 30s
 
 `chart` shows the hours in which trains run, unless you give `--from` and `--to`. The same time for
-both shows a whole day. `--scale` is in pixels for each minute. `check` lists the conflicts and the
-windows as text. `path` prints the extra's run at the first departure that fits, from its written one
-on or from `--at`, ready to paste in place of the extra. All three read standard input if the
-timetable is `-`.
+both shows a whole day. `--scale` is in pixels for each minute. `path` looks from the extra's written
+departure on, or from `--at`, and `--round` is described under "Round times". All three commands read
+standard input if the timetable is `-`.
 
 `chart --out FILE` replaces a file only if it's empty or begins with `<svg`, as a chart does.
 Otherwise it says that it would overwrite the file, leaves it untouched and exits with 2. It also
@@ -27,28 +86,10 @@ conflicts. `path` needs a timetable with an extra.
 
 ## The timetable
 
-    title A short line
-    headway 3m                     # Or 150s, or 2m30s.
+A timetable is a text file like the one above.
 
-    station  0    Ash
-    station 30.5  Birch Cross  passing 1
-    station 60    Cedar
-
-    train 701 Stopping             # A number, and optionally a class, which sets its colour.
-      23:45           Ash
-      23:56 00:02:30  Birch Cross  # It arrives, and it leaves.
-      00:14           Cedar
-
-    train 101 Express
-      23:53  Ash
-      00:05  Cedar
-
-    extra X1                       # The train to find room for.
-      23:50  Ash
-      00:05  Cedar
-
-- Stations come first, in order of their distance in km. `passing 1` gives each direction one track
-  beside its main one.
+- Stations come first, in order of their distance in km. `passing 1` gives each direction one passing
+  track beside its main one, so that a train can be overtaken there.
 - A train may run either way, over any part of the line, but it can't turn back. It passes a station
   that has one time. It also passes those that are left out, at a steady speed.
 - Times run on through midnight, and every train runs every day.
@@ -71,7 +112,20 @@ fault:
 - A line that starts with an unknown word, such as `Wait`. It's blamed, and not the train that it
   interrupts.
 
+## What's a conflict
+
+The line has one track for each direction, so only trains that run the same way can conflict.
+Single-track and four-track sections can't be described.
+
+| Circle | Conflict |
+|-|-|
+| Too close | A train leaves a station, or arrives at one, less than the headway after another. |
+| No free track | A train comes to a station while its main track and all its passing tracks are taken. |
+| Impossible overtake | A train passes another between stations, or at a station with no passing track. |
+
 ## Letting the extra wait
+
+A `wait` line gives the extra an allowance of time to wait for other trains:
 
     extra X1 Stopping
       wait 10m                     # This comes next after `extra`, and is written like a headway.
@@ -113,17 +167,6 @@ The times written for the extra at its first and last stations and at its stops 
 If one isn't, the step is refused, and the first such station is named. `check` and `chart` don't take
 `--round`.
 
-## What's a conflict
-
-The line has one track for each direction, so only trains that run the same way can conflict.
-Single-track and four-track sections can't be described.
-
-| Circle | Conflict |
-|-|-|
-| Too close | A train leaves a station, or arrives at one, less than the headway after another. |
-| No free track | A train comes to a station while its main track and all its passing tracks are taken. |
-| Impossible overtake | A train passes another between stations, or at a station with no passing track. |
-
 ## Where the chart is crowded
 
 A circle is always centred on its place and time. Where circles overlap, the more serious is on top: an
@@ -143,8 +186,8 @@ A window's label lies inside the plot, or is left out. Every train keeps its num
 
 ## What's proved, and what's tested
 
-These are proved for every timetable that's accepted, to the second and across midnight.
-src/safety.stet, src/meaning.stet and src/windows.stet define the terms.
+Stet's compiler proves the following for every timetable that's accepted, to the second and across
+midnight. src/safety.stet, src/meaning.stet and src/windows.stet define the terms.
 
 - **The timetable.** Its stations are in order of distance. Each train has a time at every station on
   its run, keeps to one direction, and takes at least a second from one to the next. Two trains are
@@ -193,12 +236,19 @@ written. These are only tested:
   circles, the shaded bands and where they part, the lines of the trains and the extra, their numbers,
   the windows' labels, the grid and the strokes that join names to it.
 
-test/read_back.py runs the built program on 300 random timetables, some with stations left out or with
-runs of over a day. It reads back each report, and the chart in four views, and compares them with a
-separate model. test/waits.py does the same for 74 with a `wait`, and pastes their paths back.
-test/rounding.py compares `path --round` with the model on 250 more. test/lettering.py checks that
-names have room on the page, and test/legibility.py measures what covers what on 600 crowded charts.
-The scripts need python3.
+`stet prove` checks the proofs, and `stet test --scripts` runs the tests. Those in src/ sit beside the
+code that they test, and those in src/commands/ run whole commands. The scripts in test/ run the built
+program, and need python3. What they share is in test/helpers/.
+
+| Script | What it does |
+|-|-|
+| read_back.py | It reads back the report and four charts of each of 300 random timetables, some with stations left out or with runs of over a day. It compares them with a separate, slow model, which is helpers/railway.py. |
+| waits.py | It does the same for 74 with a `wait`, and pastes their paths back. |
+| rounding.py | It compares `path --round` with the model on 250 more. |
+| lettering.py | It checks that names have room on the page. |
+| legibility.py | It measures what covers what on 600 crowded charts. |
+| run.sh | It tries real files, links, pipes and a terminal. |
+| large.sh | It runs a thousand trains through 50 stations. |
 
 It isn't proved that the program never stops on a bug: indexes and arithmetic are checked as it runs.
 

@@ -14,6 +14,24 @@ pub fn run_on(command: Str, timetable: Str) -> CommandResult {
   run_command(command, input: samples.in_lines(timetable))
 }
 
+const readme: [u8] = embed "../README.md"
+const first_example: [u8] = embed "../examples/short-line.txt"
+
+fn indented(text: Str) -> Text {
+  text.lines().map(line => "    {line}".trim_end() + "\n").join("")
+}
+
+test "README.md shows its first example, and what's printed for it" with scenarios {
+  timetable = first_example.utf8_lossy()
+  expect readme.contains(indented(timetable))
+  command = each("check", "path")
+  with_tool(() => {
+    printed = run_command("{command} -", input: timetable).stdout
+    shown = indented("$ tmp/main {command} examples/short-line.txt\n{printed}\n")
+    expect readme.contains(shown)
+  })
+}
+
 test "bad input is named, and exits with 2" with scenarios {
   with_tool(() => {
     expect run_command("check x")
