@@ -20,9 +20,9 @@ pub type Layout {
   covered: Areas = Areas(cell_size),
 }
 
-// A slanted label is tried at points along it, so the cells are coarse enough that a line can't
-// slip between them. The costs below are for cells of this size. A circle's number is upright, and
-// either fits or doesn't, so numbering.stet works to the pixel.
+// A slanted label is tried at points along it, and coarse cells let it notice what's near them. The
+// costs below are for cells of this size, so any other would move labels. A circle's number is
+// upright, and either fits or doesn't, so numbering.stet works to the pixel.
 const cell_size = 6.0
 
 // How far a label's ink goes beyond the ends of its letters, and above its line.
