@@ -58,8 +58,21 @@ pub fn Areas.add_cell(edit self, cell: Cell) {
   @blocks.get_or_insert((block_of(cell.0), block_of(cell.1)), 0) |= bit_of(cell)
 }
 
-pub fn Areas.has_cell(self, cell: Cell) -> Bool {
-  @blocks.get((block_of(cell.0), block_of(cell.1))) is some(taken) and (taken & bit_of(cell)) != 0
+// Returns how many of the cells are taken. Neighbours mostly share a block, which is looked up
+// once.
+pub fn Areas.count_taken(self, cells: [Cell]) -> Int {
+  var count = 0, last_block: (Int, Int)? = none, taken: u64 = 0
+  for cell in cells {
+    block = (block_of(cell.0), block_of(cell.1))
+    if last_block != block {
+      last_block = block
+      taken = @blocks.get(block) else 0
+    }
+
+    if (taken & bit_of(cell)) != 0 { count += 1 }
+  }
+
+  count
 }
 
 fn Areas.cells_under(self, area: Area) -> Cells {

@@ -34,7 +34,8 @@ test "an area takes just the cells that it touches, whatever their size" (
   taken.add(area)
   (first, last) = (taken.cell_at(area.left, area.top), taken.cell_at(area.right, area.bottom))
   cell = taken.cell_at(F64(x) / 4.0, F64(y) / 4.0)
-  expect taken.has_cell(cell) == (first.0 <= cell.0 <= last.0 and first.1 <= cell.1 <= last.1)
+  is_touched = first.0 <= cell.0 <= last.0 and first.1 <= cell.1 <= last.1
+  expect taken.count_taken([first, cell, last]) == if is_touched { 3 } else { 2 }
   taken.add_cell(cell)
-  expect taken.has_cell(cell)
+  expect taken.count_taken([cell]) == 1
 }

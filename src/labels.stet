@@ -92,9 +92,8 @@ fn Layout.nudge_for(self, area: Area) -> F64 {
 }
 
 fn Layout.crowding(self, label: Label, width: F64) -> Int {
-  @cells_along(label, width, 9.0).sum(cell => {
-    (@lines.get(cell) else 0) + (if @covered.has_cell(cell) { cost_of_covering } else { 0 })
-  })
+  cells = @cells_along(label, width, 9.0)
+  cells.sum(cell => @lines.get(cell) else 0) + cost_of_covering * @covered.count_taken(cells)
 }
 
 // Returns the cells under a label, at this height above its line.
